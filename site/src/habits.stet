@@ -3,12 +3,12 @@
 // `joy` is what it costs to give a habit up, in hearts.
 pub table Habit | joy: u8 | title: Str             | vow: Str {
   window        | 1       | "An open window"       | "Nail the window shut"
-  letters       | 3       | "Letters from Lima"    | "Stop the mail"
+  letters       | 2       | "Letters from Lima"    | "Stop the mail"
   choir         | 2       | "Singing in the choir" | "Leave the choir"
   cat           | 4       | "Admiral, your cat"    | "Send the cat away"
   fish          | 2       | "Fish on Fridays"      | "Give up fish"
   buns          | 2       | "Saffron buns"         | "Give up buns"
-  tea           | 2       | "Tea next door"        | "Stop going to tea"
+  tea           | 3       | "Tea next door"        | "Stop going to tea"
   lunch         | 5       | "Sundays with Mother"  | "Stop visiting Mother"
   swim          | 2       | "The morning swim"     | "Give up swimming"
   quiz          | 3       | "Quiz night"           | "Quit the quiz team"
