@@ -1,0 +1,27 @@
+expect cheapest_chain(:seabed, []) is none
+expect cheapest_chain(:seabed, [:seabed_to_beach, :beach_to_crab]) is none
+
+test "a long likely chain beats a short unlikely one" {
+  open: List<Handover> = [:home_by_miracle, :gull_to_chimney, :chimney_to_magpie, :home_by_window]
+  chain = cheapest_chain(:gull, open) else panic("there is a way")
+  expect chain == [:gull_to_chimney, :chimney_to_magpie, :home_by_window] and cost_of(chain) == 9
+}
+
+test "fate doesn't go round in circles" {
+  expect cheapest_chain(:gull, [:gull_to_chimney, :chimney_to_magpie, :magpie_to_gull]) is none
+}
+
+// Tries every walk that the coins would pay for.
+fn can_get_home(holder: Holder, coins: Int, open: [Handover]) -> Bool {
+  if coins < 0 { return false }
+  holder == :you
+    or open.any(step => step.from == holder and can_get_home(step.to, coins - step.cost, open))
+}
+
+test "the search ends, and agrees with trying every walk" (start: Holder, closed: List<Handover>) {
+  open = Handover.all.filter(step => not closed.has(step))
+  cost = cheapest_chain(start, open).map(chain => cost_of(chain))
+  for coins in 0..=12 {
+    expect can_get_home(start, coins, open) == (cost is some(least) and least <= coins)
+  }
+}
