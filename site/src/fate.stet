@@ -18,10 +18,12 @@ pub spec fn leads_home(chain: [Handover], start: Holder, open: [Handover]) -> Bo
 type Ways = Map<Holder, List<Handover>>
 
 // Whether taking this step, and going on by the best known way, beats all that's known so far.
+// Between two chains that cost the same, fate prefers the longer story.
 fn is_shortcut(step: Handover, ways: Ways) -> Bool {
   onward = ways.get(step.to) else return false
   known = ways.get(step.from) else return true
-  Int(step.cost) + cost_of(onward) < cost_of(known)
+  cost = Int(step.cost) + cost_of(onward)
+  cost < cost_of(known) or (cost == cost_of(known) and onward.size + 1 > known.size)
 }
 
 // Works backward from you, and takes shortcuts until there are none left.

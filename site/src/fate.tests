@@ -7,6 +7,14 @@ test "a long likely chain beats a short unlikely one" {
   expect chain == [:gull_to_chimney, :chimney_to_magpie, :home_by_window] and cost_of(chain) == 9
 }
 
+test "a tie goes to the longer story" {
+  short: List<Handover> = [:home_by_buns]
+  long: List<Handover> = [:baker_to_neighbor, :home_by_tea]
+  expect cost_of(short) == cost_of(long)
+  expect cheapest_chain(:baker, short + long) == long
+  expect cheapest_chain(:baker, long + short) == long
+}
+
 test "fate doesn't go round in circles" {
   expect cheapest_chain(:gull, [:gull_to_chimney, :chimney_to_magpie, :magpie_to_gull]) is none
 }

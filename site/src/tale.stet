@@ -1,0 +1,120 @@
+// The rules of one tale: the attempts to lose a ring, its returns, and the habits that are ended.
+import ./fate { cheapest_chain, cost_of, leads_home }
+import ./habits { Habit, is_kept }
+import ./handovers { Handover }
+import ./town { Holder, Riddance }
+
+// `allowance` is how many coins of coincidence fate may spend on each return.
+pub table Ring | allowance: u8 | title: Str {
+  engagement   | 7             | "Gerald's ring"
+  heirloom     | 9             | "Aunt Maud's ring"
+  drowned      | 12            | "The drowned king's ring"
+}
+
+// `sacrifices_before` is how many habits had been ended when the attempt was made.
+pub data Return { riddance: Riddance, chain: List<Handover>, sacrifices_before: Size }
+
+pub type Tale {
+  pub readonly ring: Ring,
+  pub readonly ended: List<Habit>,
+  pub readonly returns: List<Return>,
+  pub readonly victory: Riddance?,
+}
+  // Every return is an unbroken chain to you, which fate could afford.
+  claim every past in @returns { leads_home(past.chain, past.riddance.holder, Handover.all) }
+  claim every past in @returns { cost_of(past.chain) <= @ring.allowance }
+  // A habit that has been ended never appears in a later return.
+  claim every past in @returns {
+    past.sacrifices_before <= @ended.size and avoids(past.chain, @ended[..past.sacrifices_before])
+  }
+
+spec fn avoids(chain: [Handover], habits: [Habit]) -> Bool {
+  every step in chain {
+    every habit in habits { step.habit != habit }
+  }
+}
+
+pub fn is_open(step: Handover, ended: [Habit]) -> Bool {
+  is_kept(step.habit else return true, ended)
+}
+
+// The handovers that fate may use, once these habits have been ended.
+pub fn open_handovers(ended: [Habit]) -> List<Handover> {
+  claim every step: Handover { result.has(step) == is_open(step, ended) }
+  claim avoids(result, ended)
+
+  Handover.all.filter(step => is_open(step, ended))
+}
+
+pub fn Tale.new(ring: Ring) -> Tale { Tale { ring, ended: [], returns: [], victory: none } }
+
+// Gets rid of the ring. Either fate brings it back, or the tale is won.
+pub fn Tale.attempt(edit self, riddance: Riddance) {
+  require @victory is none
+  spec open = open_handovers(old @ended)
+
+  // You win just when no chain fits the allowance.
+  claim (@victory is none) == (any chain: List<Handover> {
+    leads_home(chain, riddance.holder, open) and cost_of(chain) <= @ring.allowance
+  })
+
+  claim if @victory is some(last) { last == riddance and @returns == old @returns }
+
+  // Otherwise there's one more return, by the cheapest chain that's open.
+  claim if @victory is none {
+    @returns.last() is some(latest)
+      and @returns == old @returns + [latest]
+      and latest.riddance == riddance
+      and latest.sacrifices_before == @ended.size
+      and leads_home(latest.chain, riddance.holder, open)
+      and (every other: List<Handover> {
+        if leads_home(other, riddance.holder, open) { cost_of(latest.chain) <= cost_of(other) }
+      })
+  }
+
+  claim @ended == old @ended and @ring == old @ring
+
+  if cheapest_chain(riddance.holder, open_handovers(@ended)) is some(chain)
+      and cost_of(chain) <= @ring.allowance {
+    @returns.push(Return { riddance, chain, sacrifices_before: @ended.size })
+  } else {
+    @victory = riddance
+  }
+}
+
+pub fn Tale.has_seen(self, step: Handover) -> Bool { @returns.any(past => past.chain.has(step)) }
+
+// How many of the returns have made use of this habit.
+pub fn Tale.times_used(self, habit: Habit) -> Int {
+  @returns.count(past => past.chain.any(step => step.habit == habit))
+}
+
+// You can only end a habit that a return has taught you about.
+pub fn Tale.can_give_up(self, habit: Habit) -> Bool {
+  @victory is none and is_kept(habit, @ended) and @times_used(habit) > 0
+}
+
+pub fn Tale.give_up(edit self, habit: Habit) {
+  require @can_give_up(habit)
+  claim @ended == old @ended + [habit] and not (old @ended).has(habit)
+  claim @returns == old @returns and @victory == old @victory and @ring == old @ring
+
+  @ended.push(habit)
+}
+
+// The cost of the cheapest way back that can be pieced together from the returns so far. Fate may
+// know a cheaper one.
+pub fn Tale.known_cost(self, riddance: Riddance) -> Int? {
+  known = open_handovers(@ended).filter(step => @has_seen(step))
+  cost_of(try cheapest_chain(riddance.holder, known))
+}
+
+// Who has the ring after this many of the chain's handovers.
+pub fn holder_after(steps: Size, riddance: Riddance, chain: [Handover]) -> Holder {
+  require steps <= chain.size
+  claim if leads_home(chain, riddance.holder, Handover.all) {
+    result == (if steps < chain.size { chain[steps].from } else { Holder.you })
+  }
+
+  if steps == 0 { riddance.holder } else { chain[steps - 1].to }
+}

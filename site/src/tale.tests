@@ -1,0 +1,52 @@
+fn latest_chain(tale: Tale) -> List<Handover> { tale.returns[tale.returns.size - 1].chain }
+
+test "a chain that costs the whole allowance still fits" {
+  var tale = Tale(:engagement)
+  tale.attempt(:off_pier)
+  expect latest_chain(tale)
+    == [:seabed_to_mackerel, :mackerel_to_skipper, :skipper_to_fishmonger, :home_by_fish]
+  expect cost_of(latest_chain(tale)) == 7 and tale.victory is none
+}
+
+test "a new habit opens a new way back, and ending that one too wins" {
+  var tale = Tale(:engagement)
+  for habit in [Habit.fish, Habit.swim, Habit.walks] {
+    tale.attempt(:off_pier)
+    tale.give_up(habit)
+  }
+
+  expect latest_chain(tale) == [:seabed_to_beach, :beach_to_dog, :home_by_walks]
+  tale.attempt(:off_pier)
+  expect tale.victory == :off_pier and tale.returns.size == 3
+}
+
+test "a habit can only be ended once, and only after a return has used it" {
+  var tale = Tale(:engagement)
+  expect not tale.can_give_up(:fish)
+  tale.attempt(:off_pier)
+  expect Habit.all.filter(habit => tale.can_give_up(habit)) == [:fish]
+  tale.give_up(:fish)
+  expect not tale.can_give_up(:fish)
+}
+
+test "what you know is pieced together from the returns, and loses what you've broken" {
+  var tale = Tale(:engagement)
+  expect tale.known_cost(:to_skipper) is none
+  tale.attempt(:off_pier)
+  expect tale.known_cost(:to_skipper) == 3 and tale.known_cost(:to_vicar) is none
+  tale.give_up(:fish)
+  expect tale.known_cost(:to_skipper) is none
+}
+
+test "whatever you try, giving up all that fate uses wins in the end" {
+  var tale = Tale(each(Ring.engagement, Ring.heirloom, Ring.drowned))
+  riddance = Riddance.all[each(0..12)]
+  tale.attempt(riddance)
+  while tale.victory is none {
+    habits = latest_chain(tale).filter_map(step => step.habit)
+    tale.give_up(habits.last() else panic("every return has a link that can be broken"))
+    tale.attempt(riddance)
+  }
+
+  expect not tale.ended.is_empty()
+}
