@@ -30,6 +30,10 @@ pub table Holder | title: Str {
   chimney        | "your chimney"
 }
 
+pub fn Holder.is_place(self) -> Bool {
+  self is :seabed | :beach | :well | :churchyard | :plots | :stall | :chimney
+}
+
 pub table Verb | title: Str {
   throw        | "Throw"
   sell         | "Sell"
