@@ -1,0 +1,45 @@
+fn win_at_sea(edit book: Book) {
+  for habit in [Habit.fish, Habit.swim, Habit.walks] {
+    book.play(:attempt(:off_pier))
+    book.play(:give_up(habit))
+  }
+
+  book.play(:attempt(:off_pier))
+}
+
+fn waste_tea(edit book: Book) {
+  book.play(:attempt(:to_vicar))
+  book.play(:give_up(:tea))
+}
+
+test "the best win is remembered, through a worse one and a fresh start" {
+  var book = Book {}
+  for (is_wasteful, best) in [(true, 8), (false, 5), (true, 5)] {
+    if is_wasteful { waste_tea(edit book) }
+    win_at_sea(edit book)
+    book.start_over()
+    expect book.bests.get(:engagement) == best and book.tale() == Tale(:engagement)
+  }
+}
+
+test "each ring keeps its own tale" {
+  var book = Book {}
+  waste_tea(edit book)
+  book.ring = :drowned
+  expect book.tale() == Tale(:drowned) and book.bests.size == 0
+  book.start_over()
+  book.ring = :engagement
+  expect book.tale().ended == [:tea] and book.tale_before_last_move().ended.is_empty()
+}
+
+test "a move that the rules forbid is skipped, even if it's been saved" {
+  tale =
+    replay(:engagement, [:give_up(:swim), :attempt(:off_pier), :give_up(:fish), :give_up(:fish)])
+  expect tale.ended == [:fish]
+}
+
+test "any game reads back as it was saved" (ring: Ring, moves: List<Move>) {
+  var book = Book { ring }
+  for move in moves { book.play(move) }
+  expect json.decode<Book>(json.encode(book)).tale() == replay(ring, moves)
+}
