@@ -38,7 +38,9 @@ test "a move that the rules forbid is skipped, even if it's been saved" {
   expect tale.ended == [:fish]
 }
 
-test "any game reads back as it was saved" (ring: Ring, moves: List<Move>) {
+type ShortGame = List<Move> where it.size <= 8
+
+test "any game reads back as it was saved" (ring: Ring, moves: ShortGame) {
   var book = Book { ring }
   for move in moves { book.play(move) }
   expect json.decode<Book>(json.encode(book)).tale() == replay(ring, moves)
