@@ -12,7 +12,6 @@
   --red: #b8402c;
   --line: 2.5px solid var(--ink);
   --serif: "Iowan Old Style", "Palatino Linotype", Palatino, Georgia, "Liberation Serif", serif;
-  --font-heading: var(--serif);
   --radius: 5px;
 }
 
@@ -21,7 +20,15 @@ main { display: grid; grid-template-columns: minmax(0, 1fr); gap: 1.25rem; max-w
 h1 { font-size: clamp(1.9rem, 3.4vw, 2.7rem); font-style: italic; font-weight: 700; line-height: 1.1 }
 h2 { font-size: 1.45rem; font-weight: 700 }
 h3 { font-size: 1.1rem; font-weight: 700 }
+h1, h2, h3 { font-family: var(--serif); letter-spacing: 0 }
 h1, h2, h3, p, figure { margin: 0 }
+h2:focus { outline: none }
+
+.spread { display: grid; grid-template-columns: minmax(0, 1fr); gap: 1.25rem }
+
+@media (width >= 60rem) {
+  .spread { grid-template-columns: minmax(0, 1fr) 25.5rem }
+}
 
 /* Every drawing is outlined with the same pen. */
 .ink { display: block; width: 100%; fill: none; stroke: var(--ink); stroke-width: 2; stroke-linecap: round; stroke-linejoin: round }

@@ -1,8 +1,17 @@
+import ./choices { Choices }
+import ./game
+import ./strip { Strip }
 import ./town_map { TownMap }
 
 view Page() {
   <main class="light">
     <header class="masthead"><h1>"The Ring Comes Back"</h1></header>
-    <TownMap/>
+    <div class="spread">
+      <TownMap/>
+      <Choices/>
+    </div>
+    if game.story is some(story) {
+      <Strip story={story}/>
+    }
   </main>
 }

@@ -1,0 +1,60 @@
+// The page's state: the saved book, and how much of the latest attempt has been told.
+import storage
+import ./book { Book }
+import ./handovers { Handover }
+import ./tale as rules { Tale }
+import ./town { Riddance }
+
+const searching_time = 1800ms
+const panel_time = 1500ms
+
+// An attempt, as far as it has been told. The winning one has no chain.
+pub data Story { number: Int, riddance: Riddance, chain: List<Handover> }
+
+live saved = storage.slot("book", Book {}, on.outside_change: finish_telling())
+live whole_tale = @saved.value.tale()
+
+// How many of the latest attempt's handovers have been told, or none if they all have.
+var steps_told: Size? = none
+
+pub live is_telling = @steps_told is not none
+
+// The tale leaves out an attempt that's still being told, so that nothing gives away its ending.
+pub live tale = if @is_telling { @saved.value.tale_before_last_move() } else { @whole_tale }
+
+pub live story = story_so_far(@whole_tale, @steps_told)
+
+fn story_so_far(whole: Tale, steps: Size?) -> Story? {
+  if whole.victory is some(riddance) {
+    return Story { number: whole.returns.size + 1, riddance, chain: [] }
+  }
+
+  latest = try whole.returns.last()
+  var chain = latest.chain
+  if steps is some(count) { chain.truncate(count) }
+  Story { number: whole.returns.size, riddance: latest.riddance, chain }
+}
+
+// The move is saved before it's told, so leaving the page is no way to cheat fate.
+pub action attempt(riddance: Riddance) {
+  skip if running
+
+  @saved.change(book => book.play(:attempt(riddance)))
+  @steps_told = 0
+  await next_draw()
+  Window.focus("story-title")
+  Window.scroll_into_view("story")
+  await sleep(searching_time)
+  steps = story_so_far(@whole_tale, none)?.chain.size else 0
+  for step in 1..=steps {
+    @steps_told = step
+    await sleep(panel_time)
+  }
+
+  @steps_told = none
+}
+
+pub fn finish_telling() {
+  attempt.stop()
+  @steps_told = none
+}

@@ -1,0 +1,43 @@
+// The comic strip that tells an attempt, with the account of what fate spent on it.
+import ./fate { cost_of }
+import ./game { Story }
+import ./panels { Panels }
+import ./tokens { Coins }
+
+pub view Strip(story: Story) {
+  <section id="story" aria-labelledby="story-title">
+    <header>
+      <h2 id="story-title" tabindex="-1">"Attempt {story.number}: {story.riddance.command()}"</h2>
+      <Account spent={cost_of(story.chain)}/>
+      if game.is_telling {
+        <button
+          class="small"
+          on.click={
+            game.finish_telling()
+            Window.focus("story-title")
+          }
+        >
+          "Skip ahead"
+        </button>
+      }
+    </header>
+    <Panels key={story.number} riddance={story.riddance} chain={story.chain}></Panels>
+  </section>
+}
+
+view Account(spent: Int) {
+  live allowance = game.tale.ring.allowance
+
+  <p class="account">
+    <Coins count={@allowance} spent={spent}/>
+    <span role="status">
+      if spent > 0 {
+        "Fate spent {spent} of {@allowance}: a chance of 1 in {(1 << spent).with_commas()}."
+      } else if game.is_telling {
+        "Fate is searching the town…"
+      } else {
+        "Fate found no way back for {@allowance} coins."
+      }
+    </span>
+  </p>
+}
