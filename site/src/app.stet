@@ -1,3 +1,4 @@
+import widgets/tooltips
 import ./choices { Choices }
 import ./game
 import ./strip { Strip }
@@ -13,5 +14,6 @@ view Page() {
     if game.story is some(story) {
       <Strip story={story}/>
     }
+    <tooltips.Tooltips/>
   </main>
 }

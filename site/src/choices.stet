@@ -18,9 +18,14 @@ pub view Choices() {
 }
 
 view Choice(riddance: Riddance) {
+  live known_cost = game.tale.known_cost(riddance)
+  live warning =
+    @known_cost.map(cost => "The handovers that you've seen bring it back for {cost} coins.")
+
   <button
     class="plain choice"
     aria-label={riddance.command()}
+    data-tip={@warning}
     disabled={game.is_telling or game.tale.victory is not none}
     on.click={game.attempt(riddance)}
   >
@@ -28,5 +33,8 @@ view Choice(riddance: Riddance) {
       <Figure holder={riddance.holder}/>
     </svg>
     <span>{riddance.title}</span>
+    if @known_cost is some(cost) {
+      <span class="known" class.too-dear={cost > game.tale.ring.allowance}>"{cost}"</span>
+    }
   </button>
 }

@@ -2,8 +2,8 @@
 import storage
 import ./book { Book }
 import ./handovers { Handover }
-import ./tale as rules { Tale }
-import ./town { Riddance }
+import ./tale as rules { Tale, holder_after }
+import ./town { Holder, Riddance }
 
 const searching_time = 1800ms
 const panel_time = 1500ms
@@ -18,11 +18,22 @@ live whole_tale = @saved.value.tale()
 var steps_told: Size? = none
 
 pub live is_telling = @steps_told is not none
+pub live is_searching = @steps_told == 0
 
 // The tale leaves out an attempt that's still being told, so that nothing gives away its ending.
 pub live tale = if @is_telling { @saved.value.tale_before_last_move() } else { @whole_tale }
 
 pub live story = story_so_far(@whole_tale, @steps_told)
+pub live holder = holder_in(@story)
+
+// Every handover that the player has been shown.
+pub live seen = Handover.all.filter(
+  step => @tale.has_seen(step) or (@story is some(story) and story.chain.has(step))
+)
+
+fn holder_in(told: Story?) -> Holder {
+  if told is some(it) { holder_after(it.riddance, it.chain) } else { :you }
+}
 
 fn story_so_far(whole: Tale, steps: Size?) -> Story? {
   if whole.victory is some(riddance) {

@@ -109,12 +109,14 @@ pub fn Tale.known_cost(self, riddance: Riddance) -> Int? {
   cost_of(try cheapest_chain(riddance.holder, known))
 }
 
-// Who has the ring after this many of the chain's handovers.
-pub fn holder_after(steps: Size, riddance: Riddance, chain: [Handover]) -> Holder {
-  require steps <= chain.size
-  claim if leads_home(chain, riddance.holder, Handover.all) {
-    result == (if steps < chain.size { chain[steps].from } else { Holder.you })
-  }
+// Who has the ring once the given part of its journey has been told.
+pub fn holder_after(riddance: Riddance, told: [Handover]) -> Holder {
+  told.last()?.to else riddance.holder
+}
 
-  if steps == 0 { riddance.holder } else { chain[steps - 1].to }
+// At each step of a return, the holder is the one who hands the ring on next, or at last you.
+pub proof fn holder_hands_it_on(riddance: Riddance, chain: [Handover], steps: Size) {
+  require steps <= chain.size and leads_home(chain, riddance.holder, Handover.all)
+  claim holder_after(riddance, chain[..steps])
+    == (if steps < chain.size { chain[steps].from } else { Holder.you })
 }

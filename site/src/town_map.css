@@ -1,11 +1,21 @@
-.map { border: var(--line); border-radius: var(--radius); overflow: hidden }
+.map { align-self: start; border: var(--line); border-radius: var(--radius); overflow: hidden }
 .name { font: italic 700 14px var(--serif); stroke: var(--white); stroke-width: 3.5; paint-order: stroke }
+.query { font: 700 26px var(--serif); stroke: var(--gold); stroke-width: 6; paint-order: stroke }
+.toll text { stroke: none; font: 700 15px var(--font-sans) }
+.thread { stroke-width: 2.5; stroke-dasharray: 3 7; opacity: 0.75 }
+.taken { stroke: #6b2f8c; stroke-width: 5; stroke-dasharray: 2 8; opacity: 1 }
+.broken { stroke: var(--red); stroke-width: 2; opacity: 0.5 }
 
 @media (prefers-reduced-motion: no-preference) {
+  .traveler { transition: translate 1s ease-in-out }
+  .taken:not(.broken) { animation: flow 0.7s linear infinite }
+  .query { animation: wonder 0.5s calc(var(--beat) * -0.17s) infinite alternate }
   .alive { animation: sway 2.2s ease-in-out calc(var(--beat) * -0.7s) infinite alternate }
   :is(.mackerel, .crab, .dog, .hen) > .alive { animation: potter 9s ease-in-out calc(var(--beat) * -1.3s) infinite }
 }
 
+@keyframes flow { to { stroke-dashoffset: -10 } }
+@keyframes wonder { 0%, 40% { opacity: 0; translate: 0 8px } }
 @keyframes sway { from { rotate: -2.5deg } to { rotate: 2.5deg } }
 
 @keyframes potter {

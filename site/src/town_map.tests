@@ -1,0 +1,41 @@
+import test_tabs { css, open_tab, wait }
+import ./playing { attempt }
+
+with test_tabs
+
+test "the map shows the whole town" {
+  tab = open_tab("/")
+  expect tab.count(css(".map .figure")) == 26
+}
+
+test "one ring travels the map in step with the strip, and no thread runs ahead of it" {
+  tab = open_tab("/")
+  tab.click("Throw it off the pier")
+  wait(1s)
+  for steps, name in ["the seabed", "the mackerel", "Skipper Nan", "Mr. Pike", "you"] {
+    expect tab.attribute(css(".map .ink"), "aria-label") == "The town. Who has the ring: {name}."
+    expect tab.count(css(".map .jewel")) == 1 and tab.count(css(".thread")) == steps
+    expect tab.count(css(".known")) == 0
+    wait(1500ms)
+  }
+
+  expect tab.texts(css(".known")) == ["7", "3"]
+}
+
+test "the ring and the threads are drawn where their holders stand" {
+  tab = open_tab("/")
+  tab.click("Give it to Skipper Nan")
+  wait(2s)
+  expect (tab.attribute(css(".traveler"), "style") else "").contains("368px 362px")
+  line = tab.attribute(css(".thread"), "d") else ""
+  expect line.starts_with("M392 467Q") and line.ends_with(" 340 378")
+}
+
+test "the map keeps the handovers of earlier returns, with their costs" {
+  tab = open_tab("/")
+  attempt(tab, "Throw it off the pier")
+  attempt(tab, "Bury it on the beach")
+  expect tab.count(css(".thread")) == 6 and tab.count(css(".thread.taken")) == 2
+  expect tab.texts(css(".toll.skipper_to_fishmonger")) == ["1"]
+  expect tab.texts(css(".toll.home_by_swim")) == ["3"]
+}
