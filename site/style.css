@@ -33,6 +33,7 @@ h2:focus { outline: none }
 /* Every drawing is outlined with the same pen. */
 .ink { display: block; width: 100%; fill: none; stroke: var(--ink); stroke-width: 2; stroke-linecap: round; stroke-linejoin: round }
 .ink text { fill: var(--ink); text-anchor: middle }
+.keepsake { width: var(--keepsake-size, 3.5rem) }
 .sign { stroke: none; font: 700 10px var(--serif); letter-spacing: 1.5px }
 .beads { stroke-width: 4; stroke-dasharray: 0 5 }
 .gem { fill: var(--gem, #d9f4ff) }

@@ -1,6 +1,8 @@
+import widgets/toasts
 import widgets/tooltips
 import ./choices { Choices }
 import ./game
+import ./life { Life }
 import ./strip { Strip }
 import ./town_map { TownMap }
 
@@ -14,6 +16,8 @@ view Page() {
     if game.story is some(story) {
       <Strip story={story}/>
     }
+    <div class="spread"><Life/></div>
+    <toasts.ToastList/>
     <tooltips.Tooltips/>
   </main>
 }

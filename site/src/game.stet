@@ -1,7 +1,10 @@
 // The page's state: the saved book, and how much of the latest attempt has been told.
 import storage
+import widgets/toasts
 import ./book { Book }
+import ./habits { Habit }
 import ./handovers { Handover }
+import ./script
 import ./tale as rules { Tale, holder_after }
 import ./town { Holder, Riddance }
 
@@ -63,6 +66,11 @@ pub action attempt(riddance: Riddance) {
   }
 
   @steps_told = none
+}
+
+pub fn give_up(habit: Habit) {
+  @saved.change(book => book.play(:give_up(habit)))
+  toasts.show(script.farewell(habit))
 }
 
 pub fn finish_telling() {

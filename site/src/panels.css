@@ -4,6 +4,7 @@
 .panel { display: grid; grid-row: span 3; grid-template-rows: subgrid; gap: 0; margin: 0; overflow: hidden; border: var(--line); border-radius: var(--radius); background: var(--white) }
 .caption { min-height: 4.8rem; padding: 0.45rem 0.6rem; background: var(--butter); font: 1rem/1.25 var(--serif) }
 .scene { position: relative; border-block: 2px solid var(--ink); container-type: inline-size }
+.inset { position: absolute; bottom: 2%; left: 40%; width: 20%; padding: 2%; border: 2px solid var(--red); border-radius: 50%; background: var(--white); --keepsake-size: 100% }
 .arc { stroke-dasharray: 1 6 }
 
 .bubble { position: absolute; right: 4%; bottom: 72%; min-width: 34%; max-width: 84%; padding: 0.3em 0.7em; border: 2px solid var(--ink); border-radius: 1.1em; background: white; font-size: 6.2cqw; font-weight: 700; line-height: 1.15; text-align: center }

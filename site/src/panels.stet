@@ -1,6 +1,7 @@
 // The panels of a comic strip.
 import ./art/backdrops { Backdrop, Setting }
 import ./art/figures { Figure, Jewel }
+import ./art/keepsakes { Keepsake }
 import ./handovers { Handover }
 import ./script
 import ./staging { grip, haunt, setting_of }
@@ -32,6 +33,9 @@ pub view Panels(riddance: Riddance, chain: [Handover], children: view()) {
 view HandoverPanel(step: Handover) {
   <Panel caption={script.caption(step)}>
     <Scene from={step.from} to={step.to} setting={setting_of(step)}>
+      if step.habit is some(habit) {
+        <div class="inset"><Keepsake habit={habit}/></div>
+      }
       <p class={if step.to.is_place() { "sound" } else { "bubble" }}>
         {script.remark(step)}
       </p>

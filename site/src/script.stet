@@ -1,4 +1,5 @@
-// What the comic strip says about each handover.
+// What the tale says about each handover, and about each habit that's ended.
+import ./habits { Habit }
 import ./handovers { Handover }
 
 pub table caption(step: Handover) -> Str {
@@ -160,4 +161,23 @@ pub table remark(step: Handover) -> Str {
   :home_by_garden        => "I don't, carrot."
   :plots_to_hen          => "Bok!"
   :plots_to_cook         => "A married leek!"
+}
+
+pub table farewell(habit: Habit) -> Str {
+  :window   => "You can't hear the sea at night any more."
+  :letters  => "Inés writes twice more, and then supposes that you've died."
+  :choir    => "The altos close up the gap. You can hear them from the lane."
+  :cat      => "Admiral lives inland now. You still step over the third stair."
+  :fish     => "Mr. Pike puts your haddock aside for a month, just in case."
+  :buns     => "You go the long way round, so as not to smell them."
+  :tea      => "Mrs. Pruitt wonders what it was that she said."
+  :lunch    => "Mother says that it's quite all right. She still lays two places."
+  :swim     => "Your towel is dry for the first time in eleven years."
+  :quiz     => "Nobody else on the team knows any rivers."
+  :bargains => "Somebody else gets the teapot."
+  :garden   => "The carrots go to seed. They'd have won, this year."
+  :eggs     => "Friday is toast."
+  :walks    => "The view goes on without you."
+  :birds    => "The robin keeps coming to where it was."
+  :fire     => "You go to bed at seven, in your coat."
 }

@@ -1,6 +1,7 @@
 // The comic strip that tells an attempt, with the account of what fate spent on it.
 import ./fate { cost_of }
 import ./game { Story }
+import ./lesson { Lesson }
 import ./panels { Panels }
 import ./tokens { Coins }
 
@@ -21,7 +22,11 @@ pub view Strip(story: Story) {
         </button>
       }
     </header>
-    <Panels key={story.number} riddance={story.riddance} chain={story.chain}></Panels>
+    <Panels key={story.number} riddance={story.riddance} chain={story.chain}>
+      if not game.is_telling and game.tale.victory is none {
+        <Lesson story={story}/>
+      }
+    </Panels>
   </section>
 }
 

@@ -8,3 +8,9 @@ pub view Coins(count: Int, spent: Int = 0) {
     }
   </span>
 }
+
+pub view Hearts(count: Int) {
+  <span class="hearts" role="img" aria-label={count.with_noun("heart", "hearts")}>
+    {"♥".repeat(count)}
+  </span>
+}

@@ -1,0 +1,57 @@
+// The player's life, drawn as a house with a lit room for each habit.
+import ./art/keepsakes { Keepsake }
+import ./game
+import ./habits { Habit, is_kept, predecessor, successor, total_joy }
+import ./tokens { Hearts }
+
+pub view Life() {
+  live lost = total_joy(game.tale.ended)
+
+  <section class="life" aria-labelledby="life-title">
+    <header class="roof">
+      <h2 id="life-title">"Your life"</h2>
+      <p>
+        if @lost == 0 {
+          "All the lights are on"
+        } else {
+          "{@lost.with_noun("heart", "hearts")} given up"
+        }
+      </p>
+    </header>
+    <ul class="rooms" tabindex="-1">
+      for habit in Habit.all if is_kept(habit, []) {
+        <Room habit={if game.tale.ended.has(habit) { successor(habit) else habit } else { habit }}/>
+      }
+    </ul>
+  </section>
+}
+
+view Room(habit: Habit) {
+  live is_ended = game.tale.ended.has(habit)
+  live times_used = game.tale.times_used(habit)
+
+  <li
+    class="room {habit.name}"
+    class.unlit={@is_ended}
+    class.makeshift={predecessor(habit) is not none}
+  >
+    <Keepsake habit={habit}/>
+    <h3>{habit.title}</h3>
+    <Hearts count={habit.joy}/>
+    if predecessor(habit) is some(earlier) {
+      <small><del>{earlier.title}</del></small>
+    }
+    if @is_ended {
+      <small>"Given up"</small>
+    } else if game.tale.can_give_up(habit) {
+      <small>"Used in {@times_used.with_noun("return", "returns")}"</small>
+      <VowButton habit={habit}/>
+    }
+  </li>
+}
+
+pub view VowButton(habit: Habit) {
+  <button class="small primary vow" disabled={game.is_telling} on.click={game.give_up(habit)}>
+    {habit.vow}
+  </button>
+}

@@ -1,0 +1,50 @@
+import test_tabs { css, open_tab, wait }
+import ./playing { attempt, give_up }
+
+with test_tabs
+
+test "only the habits that fate has used can be given up, once the story has been told" {
+  tab = open_tab("/")
+  expect tab.count(css(".room")) == 12 and tab.is_visible("All the lights are on")
+  tab.click("Throw it down the well")
+  expect tab.count(css(".vow")) == 0
+  wait(10s)
+  expect tab.texts(css(".lesson .vow")) == ["Abandon the carrots", "Quit the quiz team"]
+  attempt(tab, "Sell it to a sailor")
+  expect tab.texts(css(".lesson .vow")) == ["Quit the quiz team"]
+  expect tab.texts(css(".room small")) == ["Used in 2 returns", "Used in 1 return"]
+  tab.click(css(".room.garden .vow"))
+  expect tab.texts(css(".unlit h3")) == ["Growing carrots"] and tab.is_visible("3 hearts given up")
+}
+
+test "giving up fish breaks the link, starts you on eggs, and makes fate find another way" {
+  tab = open_tab("/")
+  attempt(tab, "Throw it off the pier")
+  expect tab.texts(css(".lesson .hearts")) == ["♥♥"]
+  give_up(tab, "Give up fish")
+  expect tab.is_visible("That way is shut.") and tab.is_visible("Instead: Eggs on Fridays")
+  expect tab.texts(css(".makeshift h3")) == ["Eggs on Fridays"]
+  expect tab.texts(css(".toll.home_by_fish")) == ["×"] and tab.count(css(".known")) == 0
+  attempt(tab, "Throw it again")
+  expect tab.texts(css(".cause")) == ["Sheer chance", "Sheer chance", "The morning swim"]
+}
+
+test "the cat leaves the town for good" {
+  tab = open_tab("/")
+  attempt(tab, "Bury it in the churchyard")
+  expect tab.count(css("[data-holder=cat]")) == 3
+  give_up(tab, "Send the cat away")
+  tab.reload()
+  attempt(tab, "Bury it again")
+  expect tab.count(css("[data-holder=cat]")) == 0
+  expect tab.texts(css(".cause")) == ["Sheer chance", "Feeding the birds"]
+}
+
+test "a habit can't be ended while fate is at work, unless another tab does it" {
+  (first, second) = (open_tab("/"), open_tab("/"))
+  attempt(first, "Throw it off the pier")
+  first.click("Give it to Skipper Nan")
+  expect first.is_disabled(css(".room .vow"))
+  give_up(second, "Give up fish")
+  expect first.is_visible("That way is shut.") and first.count(css(".panel")) == 3
+}
