@@ -73,6 +73,11 @@ pub fn give_up(habit: Habit) {
   toasts.show(script.farewell(habit))
 }
 
+pub fn start_over() {
+  finish_telling()
+  @saved.change(book => book.start_over())
+}
+
 pub fn finish_telling() {
   attempt.stop()
   @steps_told = none

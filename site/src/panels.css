@@ -1,4 +1,5 @@
 .panels { display: grid; grid-template-columns: repeat(auto-fill, minmax(min(12rem, 46%), 1fr)); gap: 0.75rem; margin: 0; padding: 0; list-style: none }
+.panels:has(:global(.ending)) { grid-template-rows: auto auto auto 1fr }
 
 /* Panels in a row share their three bands, so that their pictures line up. */
 .panel { display: grid; grid-row: span 3; grid-template-rows: subgrid; gap: 0; margin: 0; overflow: hidden; border: var(--line); border-radius: var(--radius); background: var(--white) }

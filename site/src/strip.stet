@@ -1,4 +1,5 @@
 // The comic strip that tells an attempt, with the account of what fate spent on it.
+import ./ending { Ending, NearMiss }
 import ./fate { cost_of }
 import ./game { Story }
 import ./lesson { Lesson }
@@ -23,10 +24,15 @@ pub view Strip(story: Story) {
       }
     </header>
     <Panels key={story.number} riddance={story.riddance} chain={story.chain}>
-      if not game.is_telling and game.tale.victory is none {
+      if game.tale.victory is not none {
+        <Ending/>
+      } else if not game.is_telling {
         <Lesson story={story}/>
       }
     </Panels>
+    if game.tale.victory is some(riddance) {
+      <NearMiss riddance={riddance}/>
+    }
   </section>
 }
 

@@ -1,0 +1,60 @@
+// The end of a tale: everything that was sacrificed, and how close fate came.
+import ./art/figures { Fate }
+import ./art/keepsakes { Keepsake }
+import ./fate { cheapest_chain, cost_of }
+import ./game
+import ./habits { Habit, total_joy }
+import ./panels { Panels }
+import ./par { par }
+import ./script
+import ./tale { open_handovers }
+import ./tokens { Hearts }
+import ./town { Riddance }
+
+pub view Ending() {
+  live lost = total_joy(game.tale.ended)
+  live least = par(game.tale.ring)
+
+  <li class="ending" id="ending">
+    <header>
+      <svg class="ink" viewBox="-66 -44 132 108" aria-hidden="true"><Fate is_beaten={true}/></svg>
+      <div>
+        <h3>"The ring does not come back."</h3>
+        <p>"You wait a year, to be sure. You're free. This is all that it took:"</p>
+      </div>
+    </header>
+    <ul class="sacrifices">
+      for habit in game.tale.ended {
+        <Sacrifice habit={habit}/>
+      }
+    </ul>
+    <footer>
+      <p class="verdict">
+        "You gave up {@lost} hearts. "
+        if @lost > @least { "It can be done for {@least}." } else { "It can't be done for less." }
+      </p>
+      <button on.click={game.start_over()}>"Tell it again"</button>
+    </footer>
+  </li>
+}
+
+view Sacrifice(habit: Habit) {
+  <li class="sacrifice">
+    <div class="portrait"><Keepsake habit={habit}/></div>
+    <div>
+      <h4>"{habit.title} " <Hearts count={habit.joy}/></h4>
+      <p>{script.farewell(habit)}</p>
+    </div>
+  </li>
+}
+
+pub view NearMiss(riddance: Riddance) {
+  live plan = cheapest_chain(riddance.holder, open_handovers(game.tale.ended))
+
+  if @plan is some(chain) {
+    <details class="near-miss">
+      <summary>"Read the plan that fate couldn't afford: {cost_of(chain)} coins"</summary>
+      <Panels riddance={riddance} chain={chain}></Panels>
+    </details>
+  }
+}
