@@ -1,5 +1,4 @@
 import widgets/toasts
-import widgets/tooltips
 import ./choices { Choices }
 import ./game
 import ./life { Life }
@@ -18,6 +17,5 @@ view Page() {
     }
     <div class="spread"><Life/></div>
     <toasts.ToastList/>
-    <tooltips.Tooltips/>
   </main>
 }

@@ -4,7 +4,7 @@ import ./game
 import ./town { Riddance, Verb }
 
 pub view Choices() {
-  <section class="choices" aria-labelledby="choices-title">
+  <section class="choices" id="choices" aria-labelledby="choices-title">
     <h2 id="choices-title" tabindex="-1">"How will you get rid of it?"</h2>
     for verb in Verb.all {
       <div class="verb">
@@ -14,6 +14,15 @@ pub view Choices() {
         }
       </div>
     }
+    <p class="legend">
+      if game.tale.victory is not none {
+        "You have no ring to get rid of."
+      } else if game.tale.returns.is_empty() {
+        "Most people start with the pier."
+      } else {
+        "A coin is the cost of the cheapest way back that you know of."
+      }
+    </p>
   </section>
 }
 
@@ -25,7 +34,7 @@ view Choice(riddance: Riddance) {
   <button
     class="plain choice"
     aria-label={riddance.command()}
-    data-tip={@warning}
+    aria-description={@known_cost.map(cost => "You know of a way back for {cost} coins.")}
     disabled={game.is_telling or game.tale.victory is not none}
     on.click={game.attempt(riddance)}
   >

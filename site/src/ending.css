@@ -1,6 +1,6 @@
 .ending { display: grid; grid-column: 1 / -1; gap: 1.1rem; margin: 0; padding: 1.1rem clamp(0.8rem, 2vw, 1.5rem); border-radius: var(--radius); background: var(--ink); color: var(--white); font-family: var(--serif); scroll-margin: 1rem; --heart: #f59a8a }
 header, footer, .sacrifice { display: flex; align-items: center; gap: 0.75rem }
-header svg { flex: none; width: 5rem }
+header .ink { flex: none; width: 5rem }
 header p, .verdict { font-size: 1.15rem }
 h3 { color: var(--gold); font-size: clamp(1.4rem, 3vw, 2rem); font-style: italic; line-height: 1.1 }
 h4 { margin: 0; font: 700 1.1rem var(--serif) }

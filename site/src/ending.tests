@@ -21,6 +21,16 @@ test "winning lists every sacrifice, and leaves the ring where it fell" {
   expect tab.is_visible("Read the plan that fate couldn't afford: 8 coins")
 }
 
+test "the ending fits a phone and a laptop" {
+  tab = open_tab("/")
+  shut_out_the_sea(tab)
+  attempt(tab, "Throw it again")
+  for width in [340, 820, 1280] {
+    tab.resize(width, 800)
+    expect not tab.overflows_horizontally(css("html"))
+  }
+}
+
 test "a needless sacrifice counts too, and telling it again gives everything back" {
   tab = open_tab("/")
   attempt(tab, "Give it to the vicar")

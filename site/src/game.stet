@@ -65,7 +65,18 @@ pub action attempt(riddance: Riddance) {
     await sleep(panel_time)
   }
 
+  show_outcome()
+}
+
+fn show_outcome() {
   @steps_told = none
+  if @tale.victory is not none { Window.scroll_into_view("story") }
+}
+
+pub fn skip_ahead() {
+  finish_telling()
+  Window.focus("story-title")
+  show_outcome()
 }
 
 pub fn give_up(habit: Habit) {
@@ -78,7 +89,7 @@ pub fn start_over() {
   @saved.change(book => book.start_over())
 }
 
-pub fn finish_telling() {
+fn finish_telling() {
   attempt.stop()
   @steps_told = none
 }

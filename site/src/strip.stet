@@ -12,15 +12,7 @@ pub view Strip(story: Story) {
       <h2 id="story-title" tabindex="-1">"Attempt {story.number}: {story.riddance.command()}"</h2>
       <Account spent={cost_of(story.chain)}/>
       if game.is_telling {
-        <button
-          class="small"
-          on.click={
-            game.finish_telling()
-            Window.focus("story-title")
-          }
-        >
-          "Skip ahead"
-        </button>
+        <button class="small" on.click={game.skip_ahead()}>"Skip ahead"</button>
       }
     </header>
     <Panels key={story.number} riddance={story.riddance} chain={story.chain}>

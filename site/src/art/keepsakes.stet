@@ -27,8 +27,10 @@ pub view Keepsake(habit: Habit) {
         <path d="M15 1h0.5M9-4q-4 7 0 13"/>
       }
       :buns => {
-        <path d="M-22 18C-38-26 38-26 22 18Z" fill={gold}/>
-        <path d="M-12 0h1M2-7h1M12 3h1M-3 9h1M-16 11h1" stroke-width="4"/>
+        <path d="M-16 20C-44 12-24-19 0-19S44 12 16 20Z" fill={wood}/>
+        <path d="M-26 0C-20-25 20-25 26 0Q0 18-26 0Z" fill={gold}/>
+        <path d="M-12-14Q6-10 13 3M12-14Q-6-10-13 3" stroke={white} stroke-width="3"/>
+        <path d="M-17-6h1M17-6h1M0 2h1M-12 14h1M10 14h1" stroke-width="3"/>
       }
       :tea => {
         <path d="M16-2c16-2 12 16-3 14M-8-13q-5-5 0-12M4-13q-5-5 0-12"/>
