@@ -16,7 +16,7 @@
 }
 
 html, body, main.light { background: var(--paper); color: var(--ink) }
-main { display: grid; grid-template-columns: minmax(0, 1fr); gap: 1.25rem; max-width: 82rem; margin: auto; padding: 1rem clamp(0.75rem, 2vw, 1.5rem) 3rem }
+main { display: grid; grid-template-columns: minmax(0, 1fr); gap: 0.9rem; max-width: 82rem; margin: auto; padding: 1rem clamp(0.75rem, 2vw, 1.5rem) 3rem }
 h1 { font-size: clamp(1.9rem, 3.4vw, 2.7rem); font-style: italic; font-weight: 700; line-height: 1.1 }
 h2 { font-size: 1.45rem; font-weight: 700 }
 h3 { font-size: 1.1rem; font-weight: 700 }
@@ -24,6 +24,7 @@ h1, h2, h3 { font-family: var(--serif); letter-spacing: 0 }
 h1, h2, h3, p, figure { margin: 0 }
 h2:focus { outline: none }
 
+.tale { display: grid; grid-template-columns: minmax(0, 1fr); gap: 1.25rem; margin: 0; padding: 0 }
 .spread { display: grid; grid-template-columns: minmax(0, 1fr); gap: 1.25rem }
 
 @media (width >= 60rem) {
@@ -36,7 +37,10 @@ h2:focus { outline: none }
 .keepsake { width: var(--keepsake-size, 3.5rem) }
 .sign { stroke: none; font: 700 10px var(--serif); letter-spacing: 1.5px }
 .beads { stroke-width: 4; stroke-dasharray: 0 5 }
-.gem { fill: var(--gem, #d9f4ff) }
+.gem { fill: var(--gem) }
+.ring-engagement { --gem: #d9f4ff }
+.ring-heirloom { --gem: #e0435f }
+.ring-drowned { --gem: #2fc79a }
 .rain { stroke: #6d9fcb; stroke-dasharray: 5 6 }
 
 @media (prefers-reduced-motion: no-preference) {

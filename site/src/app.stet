@@ -1,21 +1,28 @@
+import widgets/tabs
 import widgets/toasts
 import ./choices { Choices }
 import ./game
 import ./life { Life }
+import ./masthead { Masthead }
+import ./prologue { Prologue }
 import ./strip { Strip }
 import ./town_map { TownMap }
 
 view Page() {
-  <main class="light">
-    <header class="masthead"><h1>"The Ring Comes Back"</h1></header>
-    <div class="spread">
-      <TownMap/>
-      <Choices/>
-    </div>
-    if game.story is some(story) {
-      <Strip story={story}/>
-    }
-    <div class="spread"><Life/></div>
+  <main class="light ring-{game.tale.ring.name}">
+    <Masthead/>
+    <tabs.Panel id="rings" class="tale">
+      <div class="spread">
+        <TownMap/>
+        <Choices/>
+      </div>
+      if game.story is some(story) {
+        <Strip story={story}/>
+      } else {
+        <Prologue ring={game.tale.ring}/>
+      }
+      <div class="spread"><Life/></div>
+    </tabs.Panel>
     <toasts.ToastList/>
   </main>
 }

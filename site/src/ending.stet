@@ -7,7 +7,7 @@ import ./habits { Habit, total_joy }
 import ./panels { Panels }
 import ./par { par }
 import ./script
-import ./tale { open_handovers }
+import ./tale { Ring, open_handovers }
 import ./tokens { Hearts }
 import ./town { Riddance }
 
@@ -15,7 +15,7 @@ pub view Ending() {
   live lost = total_joy(game.tale.ended)
   live least = par(game.tale.ring)
 
-  <li class="ending" id="ending">
+  <li class="ending">
     <header>
       <svg class="ink" viewBox="-66 -44 132 108" aria-hidden="true"><Fate is_beaten={true}/></svg>
       <div>
@@ -34,6 +34,9 @@ pub view Ending() {
         if @lost > @least { "It can be done for {@least}." } else { "It can't be done for less." }
       </p>
       <button on.click={game.start_over()}>"Tell it again"</button>
+      if Ring.all.get(Int(game.tale.ring) + 1) is some(next) {
+        <button class="primary" on.click={game.open_tale(next)}>"Next: {next.title}"</button>
+      }
     </footer>
   </li>
 }

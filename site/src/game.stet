@@ -5,7 +5,7 @@ import ./book { Book }
 import ./habits { Habit }
 import ./handovers { Handover }
 import ./script
-import ./tale as rules { Tale, holder_after }
+import ./tale as rules { Ring, Tale, holder_after }
 import ./town { Holder, Riddance }
 
 const searching_time = 1800ms
@@ -20,11 +20,16 @@ live whole_tale = @saved.value.tale()
 // How many of the latest attempt's handovers have been told, or none if they all have.
 var steps_told: Size? = none
 
+// A new best would give away a win, so the earlier ones are shown until it has been told.
+var bests_before = Map<Ring, Int>()
+
 pub live is_telling = @steps_told is not none
 pub live is_searching = @steps_told == 0
 
 // The tale leaves out an attempt that's still being told, so that nothing gives away its ending.
 pub live tale = if @is_telling { @saved.value.tale_before_last_move() } else { @whole_tale }
+
+pub live bests = if @is_telling { @bests_before } else { @saved.value.bests }
 
 pub live story = story_so_far(@whole_tale, @steps_told)
 pub live holder = holder_in(@story)
@@ -53,6 +58,7 @@ fn story_so_far(whole: Tale, steps: Size?) -> Story? {
 pub action attempt(riddance: Riddance) {
   skip if running
 
+  @bests_before = @saved.value.bests
   @saved.change(book => book.play(:attempt(riddance)))
   @steps_told = 0
   await next_draw()
@@ -84,9 +90,16 @@ pub fn give_up(habit: Habit) {
   toasts.show(script.farewell(habit))
 }
 
+pub fn open_tale(ring: Ring) {
+  finish_telling()
+  @saved.change(book => book.ring = ring)
+  Window.scroll_into_view("masthead")
+}
+
 pub fn start_over() {
   finish_telling()
   @saved.change(book => book.start_over())
+  Window.scroll_into_view("masthead")
 }
 
 fn finish_telling() {

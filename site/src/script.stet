@@ -1,6 +1,7 @@
-// What the tale says about each handover, and about each habit that's ended.
+// What the tale says about each handover, each habit that's ended, and each ring.
 import ./habits { Habit }
 import ./handovers { Handover }
+import ./tale { Ring }
 
 pub table caption(step: Handover) -> Str {
   :seabed_to_mackerel    => "A mackerel mistakes it for a very small, very round sprat."
@@ -180,4 +181,10 @@ pub table farewell(habit: Habit) -> Str {
   :walks    => "The view goes on without you."
   :birds    => "The robin keeps coming to where it was."
   :fire     => "You go to bed at seven, in your coat."
+}
+
+pub table premise(ring: Ring) -> Str {
+  :engagement => "Gerald has gone. His ring hasn't. Lose it, and keep what you can of your life."
+  :heirloom   => "Aunt Maud's will says that it's to stay in the family. She meant it."
+  :drowned    => "It was warm when you found it in the rock pool. At high tide, it hums."
 }
