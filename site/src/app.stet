@@ -1,6 +1,8 @@
+import widgets/dialog
 import widgets/tabs
 import widgets/toasts
 import ./choices { Choices }
+import ./diary { Diary }
 import ./game
 import ./life { Life }
 import ./masthead { Masthead }
@@ -21,8 +23,12 @@ view Page() {
       } else {
         <Prologue ring={game.tale.ring}/>
       }
-      <div class="spread"><Life/></div>
+      <div class="spread">
+        <Life/>
+        <Diary/>
+      </div>
     </tabs.Panel>
+    <dialog.ConfirmDialog/>
     <toasts.ToastList/>
   </main>
 }

@@ -84,6 +84,12 @@ pub fn Tale.attempt(edit self, riddance: Riddance) {
 
 pub fn Tale.has_seen(self, step: Handover) -> Bool { @returns.any(past => past.chain.has(step)) }
 
+// The habits that were ended between this return and the next.
+pub fn Tale.ended_after(self, index: Size) -> [Habit] {
+  until = @returns.get(index + 1)?.sacrifices_before else @ended.size
+  @ended[@returns[index].sacrifices_before..until]
+}
+
 // How many of the returns have made use of this habit.
 pub fn Tale.times_used(self, habit: Habit) -> Int {
   @returns.count(past => past.chain.any(step => step.habit == habit))

@@ -1,0 +1,63 @@
+// The tale so far, with the latest return first. Any of its strips can be read again.
+import widgets/dialog
+import ./fate { cost_of }
+import ./game { Story }
+import ./panels { Panels }
+
+action ask_to_start_over() {
+  skip if running
+
+  ring = game.tale.ring
+  detail = "You'll get your habits back, and the ring. This diary and the map's threads will go."
+  is_sure = await dialog.confirm("Start this tale over?", detail: detail, accept: "Yes, start over")
+
+  // Another tab may have turned to a different ring while the question was open.
+  if is_sure and game.tale.ring == ring { game.start_over() }
+}
+
+pub view Diary() {
+  var rereading: Story? = none
+
+  <section class="diary" aria-labelledby="diary-title">
+    <header>
+      <h2 id="diary-title">"Your diary"</h2>
+      <button class="small" disabled={game.story is none} on.click={ask_to_start_over()}>
+        "Start over"
+      </button>
+    </header>
+    if game.tale.returns.is_empty() {
+      <p class="blank">"Must get rid of that ring today. Shouldn't take five minutes."</p>
+    }
+    <ol>
+      for at, past in reverse game.tale.returns key at {
+        story = Story { number: at + 1, riddance: past.riddance, chain: past.chain }
+        <Entry story={story} on.open={@rereading = story}/>
+      }
+    </ol>
+    if @rereading is some(story) {
+      <Rereading story={story} on.close={@rereading = none}/>
+    }
+  </section>
+}
+
+view Entry(story: Story, on.open) {
+  <li class="entry">
+    <button class="link" on.click={on.open()}>"{story.number}. {story.riddance.command()}"</button>
+    <p class="route">
+      "Back for {cost_of(story.chain)} coins: {story.chain.map(step => step.from.title).join(" → ")} → me."
+    </p>
+    for habit in game.tale.ended_after(story.number - 1) {
+      <p class="resolution">"Resolved: {habit.vow}."</p>
+    }
+  </li>
+}
+
+view Rereading(story: Story, on.close) {
+  <dialog.Dialog class="rereading" aria-label="An earlier return" on.close={on.close()}>
+    <header>
+      <h2>"Attempt {story.number}: {story.riddance.command()}"</h2>
+      <button class="small" on.click={on.close()}>"Close"</button>
+    </header>
+    <Panels riddance={story.riddance} chain={story.chain}></Panels>
+  </dialog.Dialog>
+}
