@@ -31,6 +31,15 @@ h2:focus { outline: none }
   .spread { grid-template-columns: minmax(0, 1fr) 25.5rem }
 }
 
+button.small:not(.primary, .link) { border: 1.5px solid var(--ink); background: var(--white); color: var(--ink) }
+button.small:not(.primary, .link):enabled:hover { background: var(--butter) }
+button.small:disabled { opacity: 0.5 }
+
+/* In their usual corner, the farewells would cover the strip's buttons. */
+.toasts { --toasts-inset: 1.5rem auto auto 1rem }
+.toast { background: var(--ink); color: var(--white); font: italic 1.15rem/1.25 var(--serif) }
+.toast button { color: inherit }
+
 /* Every drawing is outlined with the same pen. */
 .ink { display: block; width: 100%; fill: none; stroke: var(--ink); stroke-width: 2; stroke-linecap: round; stroke-linejoin: round }
 .ink text { fill: var(--ink); text-anchor: middle }

@@ -12,6 +12,7 @@ footer button { font-family: var(--font-sans) }
 .sacrifice p { color: #d3d8e4; font-size: 1rem; font-style: italic; line-height: 1.2 }
 .portrait { flex: none; padding: 0.9rem 0.45rem; border: 4px double var(--ink); border-radius: 50%; outline: 2px solid var(--gold); background: var(--butter); filter: sepia(0.55) }
 .near-miss { border: 0 }
+.near-miss summary { width: fit-content; color: var(--red); font: italic 700 1.15rem var(--serif) }
 .near-miss :global(.panels) { filter: grayscale(0.85) }
 
 /* The fourth row takes up any extra height, so that the panel alongside keeps its shape. */

@@ -76,7 +76,7 @@ pub action attempt(riddance: Riddance) {
 
 fn show_outcome() {
   @steps_told = none
-  if @tale.victory is not none { Window.scroll_into_view("story") }
+  Window.scroll_into_view(if @tale.victory is none { "lesson" } else { "story" })
 }
 
 pub fn skip_ahead() {

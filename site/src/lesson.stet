@@ -9,7 +9,7 @@ pub view Lesson(story: Story) {
   live used = Set.of(story.chain.filter_map(step => step.habit))
   live is_broken = story.chain.any(step => not is_open(step, game.tale.ended))
 
-  <li class="lesson" tabindex="-1">
+  <li class="lesson" id="lesson" tabindex="-1">
     <h3>
       if @is_broken { "That way is shut." } else { "Break a link?" }
     </h3>

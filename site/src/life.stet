@@ -50,8 +50,14 @@ view Room(habit: Habit) {
   </li>
 }
 
+// A vow is for good, and making one can move another under the pointer. So the second half of a
+// double click is ignored.
 pub view VowButton(habit: Habit) {
-  <button class="small primary vow" disabled={game.is_telling} on.click={game.give_up(habit)}>
+  <button
+    class="small primary vow"
+    disabled={game.is_telling}
+    on.click={if event.click_count <= 1 { game.give_up(habit) }}
+  >
     {habit.vow}
   </button>
 }

@@ -33,7 +33,8 @@ pub view Panels(riddance: Riddance, chain: [Handover], children: view()) {
 view HandoverPanel(step: Handover) {
   <Panel caption={script.caption(step)}>
     <Scene from={step.from} to={step.to} setting={setting_of(step)}>
-      if step.habit is some(habit) {
+      // The cat needs no emblem, since he appears in person.
+      if step.habit is some(habit) and habit != :cat {
         <div class="inset"><Keepsake habit={habit}/></div>
       }
       <p class={if step.to.is_place() { "sound" } else { "bubble" }}>

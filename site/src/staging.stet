@@ -28,8 +28,8 @@ pub fn setting_of(step: Handover) -> Setting {
 
 // The hand, beak or hollow that has the ring, measured from the figure's feet.
 pub table grip(holder: Holder) -> (Int, Int) {
-  :gull or :magpie or :hen                   => (48, -54)
-  :dog or :mackerel or :cat                  => (48, -36)
+  :gull or :magpie or :hen                   => (52, -54)
+  :dog or :mackerel or :cat                  => (56, -36)
   :crab                                      => (38, -62)
   :child                                     => (32, -46)
   :seabed or :beach or :churchyard or :plots => (0, -16)

@@ -7,7 +7,7 @@ import ./panels { Panels }
 import ./tokens { Coins }
 
 pub view Strip(story: Story) {
-  <section id="story" aria-labelledby="story-title">
+  <section id="story" class.telling={game.is_telling} aria-labelledby="story-title">
     <header>
       <h2 id="story-title" tabindex="-1">"Attempt {story.number}: {story.riddance.command()}"</h2>
       <Account spent={cost_of(story.chain)}/>
