@@ -16,8 +16,23 @@
 }
 
 html, body, main.light { background: var(--paper); color: var(--ink) }
-main { display: grid; grid-template-columns: minmax(0, 1fr); gap: 0.9rem; max-width: 82rem; margin: auto; padding: 1rem clamp(0.75rem, 2vw, 1.5rem) 3rem }
-h1 { font-size: clamp(1.9rem, 3.4vw, 2.7rem); font-style: italic; font-weight: 700; line-height: 1.1 }
+
+main {
+  display: grid;
+  grid-template-columns: minmax(0, 1fr);
+  gap: 0.9rem;
+  max-width: 82rem;
+  margin: auto;
+  padding: 1rem clamp(0.75rem, 2vw, 1.5rem) 3rem;
+}
+
+h1 {
+  font-size: clamp(1.9rem, 3.4vw, 2.7rem);
+  font-style: italic;
+  font-weight: 700;
+  line-height: 1.1;
+}
+
 h2 { font-size: 1.45rem; font-weight: 700 }
 h3 { font-size: 1.1rem; font-weight: 700 }
 h1, h2, h3 { font-family: var(--serif); letter-spacing: 0 }
@@ -31,7 +46,12 @@ h2:focus { outline: none }
   .spread { grid-template-columns: minmax(0, 1fr) 25.5rem }
 }
 
-button.small:not(.primary, .link) { border: 1.5px solid var(--ink); background: var(--white); color: var(--ink) }
+button.small:not(.primary, .link) {
+  border: 1.5px solid var(--ink);
+  background: var(--white);
+  color: var(--ink);
+}
+
 button.small:not(.primary, .link):enabled:hover { background: var(--butter) }
 button.small:disabled { opacity: 0.5 }
 
@@ -41,7 +61,16 @@ button.small:disabled { opacity: 0.5 }
 .toast button { color: inherit }
 
 /* Every drawing is outlined with the same pen. */
-.ink { display: block; width: 100%; fill: none; stroke: var(--ink); stroke-width: 2; stroke-linecap: round; stroke-linejoin: round }
+.ink {
+  display: block;
+  width: 100%;
+  fill: none;
+  stroke: var(--ink);
+  stroke-width: 2;
+  stroke-linecap: round;
+  stroke-linejoin: round;
+}
+
 .ink text { fill: var(--ink); text-anchor: middle }
 .keepsake { width: var(--keepsake-size, 3.5rem) }
 .sign { stroke: none; font: 700 10px var(--serif); letter-spacing: 1.5px }

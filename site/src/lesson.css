@@ -1,4 +1,17 @@
-.lesson { display: flex; flex-direction: column; grid-row: span 3; gap: 0.5rem; margin: 0; padding: 0.7rem 0.5rem; border: 2.5px dashed var(--red); border-radius: var(--radius); text-align: center; outline: none; scroll-margin: 1rem }
+.lesson {
+  display: flex;
+  flex-direction: column;
+  grid-row: span 3;
+  gap: 0.5rem;
+  margin: 0;
+  padding: 0.7rem 0.5rem;
+  border: 2.5px dashed var(--red);
+  border-radius: var(--radius);
+  text-align: center;
+  outline: none;
+  scroll-margin: 1rem;
+}
+
 h3 { color: var(--red); font-size: 1.25rem; font-style: italic }
 .weak-link { display: grid; flex: 1; gap: 0.25rem; place-content: center; justify-items: center }
 .weak-link p { font: 1rem/1.15 var(--serif) }

@@ -1,5 +1,13 @@
 section { display: grid; gap: 0.6rem; scroll-margin: 1rem }
-header { display: flex; flex-wrap: wrap; align-items: center; gap: 0.25rem 1rem; min-height: 2.1rem }
+
+header {
+  display: flex;
+  flex-wrap: wrap;
+  align-items: center;
+  gap: 0.25rem 1rem;
+  min-height: 2.1rem;
+}
+
 h2 { margin-right: auto }
 
 /* On a phone the strip grows downward, so room is kept on the screen for the panels to come. */
@@ -7,4 +15,11 @@ h2 { margin-right: auto }
   .telling { align-content: start; min-height: 90dvh }
 }
 
-.account { display: flex; flex-wrap: wrap; align-items: center; gap: 0.2rem 0.6rem; font: italic 1.1rem var(--serif); --purse-width: none }
+.account {
+  display: flex;
+  flex-wrap: wrap;
+  align-items: center;
+  gap: 0.2rem 0.6rem;
+  font: italic 1.1rem var(--serif);
+  --purse-width: none;
+}

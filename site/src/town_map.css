@@ -1,5 +1,12 @@
 .map { align-self: start; border: var(--line); border-radius: var(--radius); overflow: hidden }
-.name { font: italic 700 14px var(--serif); stroke: var(--white); stroke-width: 3.5; paint-order: stroke }
+
+.name {
+  font: italic 700 14px var(--serif);
+  stroke: var(--white);
+  stroke-width: 3.5;
+  paint-order: stroke;
+}
+
 .query { font: 700 26px var(--serif); stroke: var(--gold); stroke-width: 6; paint-order: stroke }
 .toll text { stroke: none; font: 700 15px var(--font-sans) }
 .thread { stroke-width: 2.5; stroke-dasharray: 3 7; opacity: 0.75 }
@@ -11,7 +18,10 @@
   .taken:not(.broken) { animation: flow 0.7s linear infinite }
   .query { animation: wonder 0.5s calc(var(--beat) * -0.17s) infinite alternate }
   .alive { animation: sway 2.2s ease-in-out calc(var(--beat) * -0.7s) infinite alternate }
-  :is(.mackerel, .crab, .dog, .hen) > .alive { animation: potter 9s ease-in-out calc(var(--beat) * -1.3s) infinite }
+
+  :is(.mackerel, .crab, .dog, .hen) > .alive {
+    animation: potter 9s ease-in-out calc(var(--beat) * -1.3s) infinite;
+  }
 }
 
 @keyframes flow { to { stroke-dashoffset: -10 } }
