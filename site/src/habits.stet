@@ -32,6 +32,10 @@ pub table predecessor(habit: Habit) -> Habit? {
 // Whether the player has this habit, after ending the given ones.
 pub fn is_kept(habit: Habit, ended: [Habit]) -> Bool {
   claim if ended.has(habit) { not result }
+  claim if not ended.has(habit) and predecessor(habit) is none { result }
+  claim if not ended.has(habit) and predecessor(habit) is some(earlier) {
+    result == ended.has(earlier)
+  }
 
   if ended.has(habit) { return false }
   ended.has(predecessor(habit) else return true)

@@ -43,6 +43,15 @@ pub fn open_handovers(ended: [Habit]) -> List<Handover> {
   claim every step: Handover { result.has(step) == is_open(step, ended) }
   claim avoids(result, ended)
 
+  // Nothing that you give up can take sheer chance away from fate, or a habit that you still have.
+  claim every step: Handover {
+    if step.habit is none { result.has(step) }
+  }
+
+  claim every step: Handover {
+    if step.habit is some(habit) and is_kept(habit, ended) { result.has(step) }
+  }
+
   Handover.all.filter(step => is_open(step, ended))
 }
 
