@@ -28,8 +28,6 @@ pub view Choices() {
 
 view Choice(riddance: Riddance) {
   live known_cost = game.tale.known_cost(riddance)
-  live warning =
-    @known_cost.map(cost => "The handovers that you've seen bring it back for {cost} coins.")
 
   <button
     class="plain choice"

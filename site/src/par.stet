@@ -1,30 +1,9 @@
-// The least joy that each ring can be lost for, which a win is measured against.
-import ./fate { cheapest_chain, cost_of }
-import ./habits { Habit, total_joy }
-import ./tale { Ring, open_handovers }
-import ./town { Riddance }
+import ./tale { Ring }
 
-// The build works these out, so they follow any change to the town.
-const pars: List<Int> = Ring.all.map(search_for_par)
-
-pub fn par(ring: Ring) -> Int { pars[Int(ring)] }
-
-fn search_for_par(ring: Ring) -> Int {
-  var best = total_joy(Habit.all)
-  for riddance in Riddance.all { improve(edit best, ring, riddance, []) }
-  best
-}
-
-// Any win from here has to break the chain that fate would take, so only its habits need trying.
-fn improve(edit best: Int, ring: Ring, riddance: Riddance, ended: [Habit]) {
-  if total_joy(ended) >= best { return }
-
-  found = cheapest_chain(riddance.holder, open_handovers(ended))
-  if found is some(chain) and cost_of(chain) <= ring.allowance {
-    for habit in Set.of(chain.filter_map(step => step.habit)) {
-      improve(edit best, ring, riddance, ended + [habit])
-    }
-  } else {
-    best = total_joy(ended)
-  }
+// The least joy that each ring can be lost for, which a win is measured against. A test searches
+// for a cheaper win, so it will say if a change to the town has made these wrong.
+pub table par(ring: Ring) -> Int {
+  :engagement => 5
+  :heirloom   => 10
+  :drowned    => 17
 }

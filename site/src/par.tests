@@ -1,7 +1,30 @@
-import ./tale { Tale }
+import ./fate { cheapest_chain, cost_of }
+import ./habits { Habit, total_joy }
+import ./tale { Tale, open_handovers }
+import ./town { Riddance }
 
-// These were worked out by a separate program, while the town's costs were being tuned.
-expect Ring.all.map(par) == [5, 10, 17]
+// Any win from here has to break the chain that fate would take, so only its habits need trying.
+fn improve(edit best: Int, ring: Ring, riddance: Riddance, ended: [Habit]) {
+  if total_joy(ended) >= best { return }
+
+  found = cheapest_chain(riddance.holder, open_handovers(ended))
+  if found is some(chain) and cost_of(chain) <= ring.allowance {
+    for habit in Set.of(chain.filter_map(step => step.habit)) {
+      improve(edit best, ring, riddance, ended + [habit])
+    }
+  } else {
+    best = total_joy(ended)
+  }
+}
+
+test "no win is cheaper than par" {
+  set_time_limit(120s)
+  for ring in Ring.all {
+    var best = par(ring) + 1
+    for riddance in Riddance.all { improve(edit best, ring, riddance, []) }
+    expect best == par(ring)
+  }
+}
 
 // Keeps trying one riddance, and ends the planned habits as the returns reveal them.
 fn joy_lost(ring: Ring, riddance: Riddance, plan: [Habit]) -> Int {
