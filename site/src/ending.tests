@@ -18,7 +18,10 @@ test "winning lists every sacrifice, and leaves the ring where it fell" {
   expect tab.is_disabled("Give it to the vicar") and tab.count(css(".vow")) == 0
 
   // The tide costs 3, Biscuit 1, Mrs. Pruitt 2 and her tea 2.
-  expect tab.is_visible("Read the plan that fate couldn't afford: 8 coins")
+  tab.click("Read the plan that fate couldn't afford: 8 coins")
+  expect tab.count(css(".near-miss .coin")) == 8
+  expect tab.texts(css(".near-miss .scene p"))
+    == ["And stay there!", "Swoosh!", "Wuff!", "Whose is THIS?", "You shouldn't have."]
 }
 
 test "the ending fits a phone and a laptop" {

@@ -6,6 +6,8 @@ with test_tabs
 test "only the habits that fate has used can be given up, once the story has been told" {
   tab = open_tab("/")
   expect tab.count(css(".room")) == 12 and tab.is_visible("All the lights are on")
+  hearts = tab.texts(css(".room .hearts")).map(row => row.char_count())
+  expect hearts == [1, 2, 2, 4, 2, 2, 3, 5, 2, 3, 1, 3]
   tab.click("Throw it down the well")
   expect tab.count(css(".vow")) == 0
   wait(10s)
@@ -25,6 +27,8 @@ test "giving up fish breaks the link, starts you on eggs, and makes fate find an
   expect tab.is_visible("That way is shut.") and tab.is_visible("Instead: Eggs on Fridays")
   expect tab.texts(css(".makeshift h3")) == ["Eggs on Fridays"]
   expect tab.texts(css(".toll.home_by_fish")) == ["×"] and tab.count(css(".known")) == 0
+  expect (tab.attribute(css(".thread.broken"), "d") else "").starts_with("M340 378Q")
+  expect tab.count(css(".thread.broken")) == 1
   attempt(tab, "Throw it again")
   expect tab.texts(css(".cause")) == ["Sheer chance", "Sheer chance", "The morning swim"]
 }

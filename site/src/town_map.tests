@@ -19,7 +19,7 @@ test "one ring travels the map in step with the strip, and no thread runs ahead 
     wait(1500ms)
   }
 
-  expect tab.texts(css(".known")) == ["7", "3"]
+  expect tab.texts(css(".known")) == ["7", "3"] and tab.count(css(".too-dear")) == 0
 }
 
 test "the ring and the threads are drawn where their holders stand" {
