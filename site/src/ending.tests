@@ -17,11 +17,18 @@ test "winning lists every sacrifice, and leaves the ring where it fell" {
   expect tab.attribute(css(".map .ink"), "aria-label") == "The town. Who has the ring: the seabed."
   expect tab.is_disabled("Give it to the vicar") and tab.count(css(".vow")) == 0
 
-  // The tide costs 3, Biscuit 1, Mrs. Pruitt 2 and her tea 2.
+  // The mackerel costs 2, the gull 2, Bram 1, Mrs. Pruitt 1 and her tea 2. The way by Biscuit costs
+  // 8 too, but is a shorter story.
   tab.click("Read the plan that fate couldn't afford: 8 coins")
   expect tab.count(css(".near-miss .coin")) == 8
-  expect tab.texts(css(".near-miss .scene p"))
-    == ["And stay there!", "Swoosh!", "Wuff!", "Whose is THIS?", "You shouldn't have."]
+  expect tab.texts(css(".near-miss .scene p")) == [
+    "And stay there!",
+    "Gulp.",
+    "Mine!",
+    "Shoo! Oh, hello.",
+    "Nice and heavy.",
+    "You shouldn't have.",
+  ]
 }
 
 test "the ending fits a phone and a laptop" {
