@@ -85,7 +85,7 @@ button.small:disabled { opacity: 0.5 }
   .clouds { animation: drift 24s ease-in-out infinite alternate; --drift: 70px }
   .waves { animation: drift 3s ease-in-out infinite alternate; --drift: 12px }
   .surf { animation: surf 3s ease-in-out infinite alternate }
-  .rain { animation: rain 0.6s linear infinite }
+  .rain { animation: rain 0.6s linear 25 }
 }
 
 @keyframes drift { to { translate: var(--drift) 0 } }

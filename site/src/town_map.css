@@ -15,7 +15,7 @@
 
 @media (prefers-reduced-motion: no-preference) {
   .traveler { transition: translate 1s ease-in-out }
-  .taken:not(.broken) { animation: flow 0.7s linear infinite }
+  .taken:not(.broken) { animation: flow 0.7s linear 20 }
   .query { animation: wonder 0.5s calc(var(--beat) * -0.17s) infinite alternate }
   .alive { animation: sway 2.2s ease-in-out calc(var(--beat) * -0.7s) infinite alternate }
 
