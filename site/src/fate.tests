@@ -15,6 +15,14 @@ test "a tie goes to the longer story" {
   expect cheapest_chain(:baker, long + short) == long
 }
 
+test "a tie in length too goes against the handover that's lowest in the table" {
+  by_neighbor: List<Handover> = [:vicar_to_neighbor, :neighbor_to_mother, :home_by_lunch]
+  by_stall: List<Handover> = [:vicar_to_stall, :stall_to_mother, :home_by_lunch]
+  expect cost_of(by_neighbor) == cost_of(by_stall)
+  expect cheapest_chain(:vicar, by_neighbor + by_stall) == by_neighbor
+  expect cheapest_chain(:vicar, by_stall + by_neighbor) == by_neighbor
+}
+
 test "fate doesn't go round in circles" {
   expect cheapest_chain(:gull, [:gull_to_chimney, :chimney_to_magpie, :magpie_to_gull]) is none
 }

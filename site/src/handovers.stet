@@ -5,7 +5,8 @@ import ./town { Holder }
 // Coincidence is counted in coins. A cost of three is as unlikely as three heads in a row.
 pub type Coins = u8 where it >= 1
 
-// `habit` is the habit of the player's that the handover depends on, if there is one.
+// `habit` is the habit of the player's that the handover depends on, if there is one. The order of
+// the rows settles fate's ties, so moving one can retell saved tales.
 pub table Handover      | from: Holder | to: Holder  | cost: Coins | habit: Habit? {
   seabed_to_mackerel    | :seabed      | :mackerel   | 2           | none
   seabed_to_crab        | :seabed      | :crab       | 4           | none
