@@ -1,5 +1,5 @@
 // The rules of one tale: the attempts to lose a ring, its returns, and the habits that are ended.
-import ./fate { cheapest_chain, cost_of, leads_home }
+import ./fate { cheapest_chain, cost_of, is_fates_choice, leads_home }
 import ./habits { Habit, is_kept }
 import ./handovers { Handover }
 import ./town { Holder, Riddance }
@@ -27,6 +27,31 @@ pub type Tale {
   claim every past in @returns {
     past.sacrifices_before <= @ended.size and avoids(past.chain, @ended[..past.sacrifices_before])
   }
+  // Every return took the best chain that was open at the time.
+  claim every past in @returns {
+    is_fates_choice(
+      past.chain,
+      past.riddance.holder,
+      open_handovers(@ended[..past.sacrifices_before]),
+    )
+  }
+  // A tale that has been won has no way back that fate can afford.
+  claim if @victory is some(riddance) { not can_come_back(@ring, riddance, @ended) }
+  // No habit is ended twice, and none before a return has used it.
+  claim every at, habit in @ended { not @ended[..at].has(habit) }
+  claim every habit in @ended { was_used(habit, @returns) }
+
+pub spec fn can_come_back(ring: Ring, riddance: Riddance, ended: [Habit]) -> Bool {
+  any chain: List<Handover> {
+    leads_home(chain, riddance.holder, open_handovers(ended)) and cost_of(chain) <= ring.allowance
+  }
+}
+
+pub spec fn was_used(habit: Habit, history: [Return]) -> Bool {
+  any past in history {
+    any step in past.chain { step.habit == habit }
+  }
+}
 
 spec fn avoids(chain: [Handover], habits: [Habit]) -> Bool {
   every step in chain {
@@ -106,6 +131,8 @@ pub fn Tale.times_used(self, habit: Habit) -> Int {
 
 // You can only end a habit that a return has taught you about.
 pub fn Tale.can_give_up(self, habit: Habit) -> Bool {
+  claim result == (@victory is none and is_kept(habit, @ended) and was_used(habit, @returns))
+
   @victory is none and is_kept(habit, @ended) and @times_used(habit) > 0
 }
 
