@@ -3,13 +3,14 @@
 import json { Json }
 import ./fate { fate_has_one_choice }
 import ./habits { Habit, is_kept, total_joy }
+import ./par { is_possible_score, par }
 import ./tale { Ring, Tale, can_come_back, open_handovers, was_used }
 import ./town { Riddance }
 
 pub type Move = attempt(Riddance) | give_up(Habit)
 
 // Each ring has a tale of its own, and `ring` says which is open. `bests` has the least joy that
-// each has been lost for.
+// each has been lost for. A save can say anything there, so read it by `best`.
 pub data Book {
   ring: Ring = :engagement,
   moves: Map<Ring, List<Move>> = Map(),
@@ -109,6 +110,16 @@ pub fn Book.tale_before_last_move(self) -> Tale {
   replay(@ring, moves[..max(moves.size - 1, 0)])
 }
 
+// A saved best that no win could have scored counts as none, and the rest of the save is kept.
+pub fn Book.best(self, ring: Ring) -> Int? {
+  claim if result is some(hearts) { @bests.get(ring) == hearts and hearts >= par(ring) }
+  claim (result is not none)
+    == (@bests.get(ring) is some(hearts) and is_possible_score(ring, hearts))
+
+  hearts = try @bests.get(ring)
+  if is_possible_score(ring, hearts) { hearts } else { none }
+}
+
 pub fn Book.play(edit self, move: Move) {
   // A move is written down just when it's allowed, and only in the open tale.
   claim @moves_of(@ring)
@@ -118,13 +129,21 @@ pub fn Book.play(edit self, move: Move) {
   // The tale that's read back from the book has gone on by just that move.
   claim leads_to(old @tale(), move, @tale())
 
+  // Only the move that wins changes a best, and it keeps the better of the two scores.
+  spec score = total_joy(old @tale().ended)
+  claim if old @tale().victory is none and @tale().victory is not none {
+    @bests.get(@ring) == min(score, old @best(@ring) else score)
+  } else {
+    @bests == old @bests
+  }
+
   var tale = @tale()
   if not make_move(edit tale, move) { return }
 
   @moves.get_or_insert(@ring, []).push(move)
   if tale.victory is not none {
     lost = total_joy(tale.ended)
-    @bests[@ring] = min(lost, @bests.get(@ring) else lost)
+    @bests[@ring] = min(lost, @best(@ring) else lost)
   }
 
   prove @moves_of(@ring) == old @moves_of(@ring) + [move]

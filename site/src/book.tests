@@ -22,6 +22,21 @@ test "the best win is remembered, through a worse one and a fresh start" {
   }
 }
 
+test "a saved best only counts from par up to the 35 hearts that there are" {
+  for (ring, least) in [(Ring.engagement, 5), (Ring.heirloom, 10), (Ring.drowned, 17)] {
+    var book = Book {}
+    for hearts in [Int.min_value(), -3, 0, least - 1, 36, Int.max_value()] {
+      book.bests[ring] = hearts
+      expect book.best(ring) is none
+    }
+
+    for hearts in least..=35 {
+      book.bests[ring] = hearts
+      expect book.best(ring) == hearts
+    }
+  }
+}
+
 test "each ring keeps its own tale" {
   var book = Book {}
   waste_tea(edit book)

@@ -21,15 +21,13 @@ live whole_tale = @saved.value.tale()
 var steps_told: Size? = none
 
 // A new best would give away a win, so the earlier ones are shown until it has been told.
-var bests_before = Map<Ring, Int>()
+var book_before = Book {}
 
 pub live is_telling = @steps_told is not none
 pub live is_searching = @steps_told == 0
 
 // The tale leaves out an attempt that's still being told, so that nothing gives away its ending.
 pub live tale = if @is_telling { @saved.value.tale_before_last_move() } else { @whole_tale }
-
-pub live bests = if @is_telling { @bests_before } else { @saved.value.bests }
 
 pub live story = story_so_far(@whole_tale, @steps_told)
 pub live holder = holder_in(@story)
@@ -38,6 +36,10 @@ pub live holder = holder_in(@story)
 pub live seen = Handover.all.filter(
   step => @tale.has_seen(step) or (@story is some(story) and story.chain.has(step))
 )
+
+pub fn best(ring: Ring) -> Int? {
+  if @is_telling { @book_before.best(ring) } else { @saved.value.best(ring) }
+}
 
 fn holder_in(told: Story?) -> Holder {
   if told is some(it) { holder_after(it.riddance, it.chain) } else { :you }
@@ -58,7 +60,7 @@ fn story_so_far(whole: Tale, steps: Size?) -> Story? {
 pub action attempt(riddance: Riddance) {
   skip if running
 
-  @bests_before = @saved.value.bests
+  @book_before = @saved.value
   @saved.change(book => book.play(:attempt(riddance)))
   @steps_told = 0
   await next_draw()

@@ -29,7 +29,7 @@ view RingLabel(ring: Ring) {
     <b>{ring.title}</b>
     <small>
       "Fate has {ring.allowance}"
-      if game.bests.get(ring) is some(best) { " · best {best} ♥" } else { " coins" }
+      if game.best(ring) is some(best) { " · best {best} ♥" } else { " coins" }
     </small>
   </span>
 }

@@ -31,3 +31,18 @@ test "turning to another ring in the middle of a story leaves both tales whole" 
   tab.click(css(".ring-label.ring-engagement"))
   expect tab.count(css(".panel")) == 5 and tab.is_visible("Break a link?")
 }
+
+test "an impossible best isn't shown, spoils nothing else in the save, and gives way to a win" {
+  tab = open_tab("/")
+  moves = `"moves":[["engagement",[{"attempt":"at_gull"}]]]`
+  bests = `"bests":[["engagement",-3],["heirloom",12],["drowned",999]]`
+  tab.store(:local, "book", `{` + moves + "," + bests + `}`)
+  tab.reload()
+  before: List<Text> = ["Fate has 7 coins", "Fate has 9 · best 12 ♥", "Fate has 12 coins"]
+  expect tab.texts(css(".ring-label small")) == before and tab.is_visible("1. Throw it at a gull")
+  shut_out_the_sea(tab)
+  tab.click("Throw it again")
+  expect tab.texts(css(".ring-label small")) == before
+  tab.reload()
+  expect tab.texts(css(".ring-label small"))[0] == "Fate has 7 · best 5 ♥"
+}

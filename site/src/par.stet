@@ -1,4 +1,7 @@
+import ./habits { Habit, total_joy }
 import ./tale { Ring }
+
+const all_joy = total_joy(Habit.all)
 
 // The least joy that each ring can be lost for, which a win is measured against. A test searches
 // for a cheaper win, so it will say if a change to the town has made these wrong.
@@ -7,3 +10,6 @@ pub table par(ring: Ring) -> Int {
   :heirloom   => 10
   :drowned    => 17
 }
+
+// No win costs less than par, or more than you have.
+pub fn is_possible_score(ring: Ring, hearts: Int) -> Bool { par(ring) <= hearts <= all_joy }
