@@ -1,7 +1,34 @@
 import test_tabs { css, open_tab }
-import ./playing { attempt, shut_out_the_sea }
+import ./habits { Habit }
+import ./playing { attempt, give_up, shut_out_the_sea }
 
 with test_tabs
+
+test "in a game of 29 moves, no strip shows an ended habit, and the ending shows them all" {
+  set_time_limit(120s)
+  vows: List<Habit> = [
+    :quiz, :tea, :garden, :choir, :lunch, :letters, :bargains, :fish, :fire, :buns, :swim, :walks,
+    :cat, :eggs,
+  ]
+  costs = [5, 6, 6, 7, 8, 9, 9, 10, 10, 10, 10, 9, 11, 12]
+  tab = open_tab("/")
+  tab.click(css(".ring-label.ring-drowned"))
+  for at, habit in vows {
+    attempt(tab, "Throw it down the well")
+    causes = tab.texts(css(".cause"))
+    expect causes.has(habit.title) and not vows[..at].any(ended => causes.has(ended.title))
+    expect tab.count(css(".panel .coin")) == costs[at]
+    expect tab.count(css(".account .spent")) == costs[at] and tab.count(css(".account .coin")) == 12
+    give_up(tab, habit.vow)
+  }
+
+  attempt(tab, "Throw it again")
+  tab.reload()
+  expect tab.texts(css(".sacrifice h4")) == vows.map(it => "{it.title} {"♥".repeat(it.joy)}")
+  expect tab.texts(css(".resolution")).reversed() == vows.map(it => "Resolved: {it.vow}.")
+  expect tab.texts(css(".account")) == ["Fate found no way back for 12 coins."]
+  expect tab.texts(css(".ring-label small"))[2] == "Fate has 12 · best 33 ♥"
+}
 
 test "the game can be won in a browser that won't save it" {
   tab = open_tab("/")

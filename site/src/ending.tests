@@ -1,5 +1,6 @@
 import test_tabs { css, open_tab, wait }
-import ./playing { attempt, give_up, shut_out_the_sea }
+import ./book { Move }
+import ./playing { attempt, give_up, open_saved, shut_out_the_sea }
 
 with test_tabs
 
@@ -51,4 +52,48 @@ test "a needless sacrifice counts too, and telling it again gives everything bac
   expect tab.texts(css(".verdict")) == ["You gave up 8 hearts. It can be done for 5."]
   tab.click("Tell it again")
   expect tab.is_visible("All the lights are on") and tab.count(css(".panel, .thread")) == 0
+}
+
+test "a win that ends all sixteen habits shows each, in order, with its own hearts and farewell" {
+  vows: List<Habit> = [
+    :swim, :walks, :tea, :letters, :fish, :cat, :quiz, :lunch, :eggs, :buns, :garden, :birds,
+    :bargains, :fire, :window,
+  ]
+  var moves = List<Move>()
+  for habit in vows { moves.extend([:attempt(:on_beach), :give_up(habit)]) }
+
+  tab = open_saved(:drowned, moves)
+  attempt(tab, "Give it to the vicar")
+  give_up(tab, "Leave the choir")
+  attempt(tab, "Bury it on the beach")
+  expected: List<(Text, Text)> = [
+    ("The morning swim ♥♥", "Your towel is dry for the first time in eleven years."),
+    ("Cliff walks ♥", "The view goes on without you."),
+    ("Tea next door ♥♥♥", "Mrs. Pruitt wonders what it was that she said."),
+    ("Letters from Lima ♥♥", "Inés writes twice more, and then supposes that you've died."),
+    ("Fish on Fridays ♥♥", "Mr. Pike puts your haddock aside for a month, just in case."),
+    ("Admiral, your cat ♥♥♥♥", "Admiral lives inland now. You still step over the third stair."),
+    ("Quiz night ♥♥♥", "Nobody else on the team knows any rivers."),
+    (
+      "Sundays with Mother ♥♥♥♥♥",
+      "Mother says that it's quite all right. She still lays two places.",
+    ),
+    ("Eggs on Fridays ♥", "Friday is toast."),
+    ("Saffron buns ♥♥", "You go the long way round, so as not to smell them."),
+    ("Growing carrots ♥♥♥", "The carrots go to seed. They'd have won, this year."),
+    ("Feeding the birds ♥", "The robin keeps coming to where it was."),
+    ("Bargain hunting ♥", "Somebody else gets the teapot."),
+    ("Nights by the fire ♥♥", "You go to bed at seven, in your coat."),
+    ("An open window ♥", "You can't hear the sea at night any more."),
+    ("Singing in the choir ♥♥", "The altos close up the gap. You can hear them from the lane."),
+  ]
+  expect tab.texts(css(".sacrifice h4")) == expected.map(row => row.0)
+  expect tab.texts(css(".sacrifice p")) == expected.map(row => row.1)
+  expect tab.texts(css(".verdict")) == ["You gave up 35 hearts. It can be done for 17."]
+  expect tab.texts(css(".ending button")) == ["Tell it again"]
+  expect tab.count(css(".room.unlit")) == 12 and tab.is_visible("35 hearts given up")
+
+  // Even the plan that fate couldn't afford does without them.
+  tab.click("Read the plan that fate couldn't afford: 28 coins")
+  expect tab.texts(css(".near-miss .cause")) == List.filled(5, "Sheer chance")
 }

@@ -1,5 +1,18 @@
 // Steps that the page tests share.
-import test_tabs { BrowserTab, css }
+import json
+import test_tabs { BrowserTab, css, open_tab }
+import ./book { Book, Move }
+import ./tale { Ring }
+
+// Opens the page on a tale in which these moves have been made.
+pub fn open_saved(ring: Ring, moves: [Move]) -> BrowserTab {
+  var saved = Book { ring }
+  saved.moves[ring] = moves
+  tab = open_tab("/")
+  tab.store(:local, "book", json.encode(saved))
+  tab.reload()
+  tab
+}
 
 pub fn attempt(tab: BrowserTab, command: Str) {
   tab.click(command)
