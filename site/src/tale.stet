@@ -147,8 +147,23 @@ pub fn Tale.give_up(edit self, habit: Habit) {
 // The cost of the cheapest way back that can be pieced together from the returns so far. Fate may
 // know a cheaper one.
 pub fn Tale.known_cost(self, riddance: Riddance) -> Int? {
+  claim if result is some(cost) {
+    any chain: List<Handover> { @is_known_way(chain, riddance) and cost_of(chain) == cost }
+  }
+
+  claim every chain: List<Handover> {
+    if @is_known_way(chain, riddance) { result is some(cost) and cost <= cost_of(chain) }
+  }
+
   known = open_handovers(@ended).filter(step => @has_seen(step))
   cost_of(try cheapest_chain(riddance.holder, known))
+}
+
+spec fn Tale.is_known_way(self, chain: [Handover], riddance: Riddance) -> Bool {
+  leads_home(chain, riddance.holder, open_handovers(@ended))
+    and (every step in chain {
+      any past in @returns { past.chain.has(step) }
+    })
 }
 
 // Who has the ring once the given part of its journey has been told.
