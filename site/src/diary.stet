@@ -1,8 +1,9 @@
 // The tale so far, with the latest return first. Any of its strips can be read again.
 import widgets/dialog
 import ./fate { cost_of }
-import ./game { Story }
+import ./game
 import ./panels { Panels }
+import ./telling { Story }
 
 action ask_to_start_over() {
   skip if running

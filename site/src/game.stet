@@ -5,14 +5,12 @@ import ./book { Book }
 import ./habits { Habit }
 import ./handovers { Handover }
 import ./script
-import ./tale as rules { Ring, Tale, holder_after }
-import ./town { Holder, Riddance }
+import ./tale as rules { Ring }
+import ./telling { holder_in, story_so_far }
+import ./town { Riddance }
 
 const searching_time = 1800ms
 const panel_time = 1500ms
-
-// An attempt, as far as it has been told. The winning one has no chain.
-pub data Story { number: Int, riddance: Riddance, chain: List<Handover> }
 
 live saved = storage.slot("book", Book {}, on.outside_change: finish_telling())
 live whole_tale = @saved.value.tale()
@@ -39,21 +37,6 @@ pub live seen = Handover.all.filter(
 
 pub fn best(ring: Ring) -> Int? {
   if @is_telling { @book_before.best(ring) } else { @saved.value.best(ring) }
-}
-
-fn holder_in(told: Story?) -> Holder {
-  if told is some(it) { holder_after(it.riddance, it.chain) } else { :you }
-}
-
-fn story_so_far(whole: Tale, steps: Size?) -> Story? {
-  if whole.victory is some(riddance) {
-    return Story { number: whole.returns.size + 1, riddance, chain: [] }
-  }
-
-  latest = try whole.returns.last()
-  var chain = latest.chain
-  if steps is some(count) { chain.truncate(count) }
-  Story { number: whole.returns.size, riddance: latest.riddance, chain }
 }
 
 // The move is saved before it's told, so leaving the page is no way to cheat fate.

@@ -1,8 +1,9 @@
 // The last panel of a return, which offers to break the links that fate has just used.
-import ./game { Story }
+import ./game
 import ./habits { Habit, is_kept, successor }
 import ./life { VowButton }
 import ./tale { is_open }
+import ./telling { Story }
 import ./tokens { Hearts }
 
 pub view Lesson(story: Story) {

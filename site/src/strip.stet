@@ -1,9 +1,10 @@
 // The comic strip that tells an attempt, with the account of what fate spent on it.
 import ./ending { Ending, NearMiss }
 import ./fate { cost_of }
-import ./game { Story }
+import ./game
 import ./lesson { Lesson }
 import ./panels { Panels }
+import ./telling { Story }
 import ./tokens { Coins }
 
 pub view Strip(story: Story) {

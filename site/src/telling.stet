@@ -1,0 +1,47 @@
+// What the page shows of a tale's latest attempt, while it's told a handover at a time.
+import ./handovers { Handover }
+import ./tale { Tale, holder_after }
+import ./town { Holder, Riddance }
+
+// An attempt, as far as it has been told. The winning one has no chain.
+pub data Story { number: Int, riddance: Riddance, chain: List<Handover> }
+
+// `steps` is how many handovers have been told, or none if they all have.
+pub fn story_so_far(whole: Tale, steps: Size?) -> Story? {
+  claim (result is none) == (whole.victory is none and whole.returns.is_empty())
+  claim if whole.victory is some(riddance) and result is some(story) {
+    story.number == whole.returns.size + 1 and story.riddance == riddance and story.chain.is_empty()
+  }
+
+  claim if whole.victory is none
+      and whole.returns.last() is some(latest)
+      and result is some(story) {
+    story.number == whole.returns.size
+      and story.riddance == latest.riddance
+      and story.chain == latest.chain[..min(steps else latest.chain.size, latest.chain.size)]
+  }
+
+  if whole.victory is some(riddance) {
+    return Story { number: whole.returns.size + 1, riddance, chain: [] }
+  }
+
+  latest = try whole.returns.last()
+  var chain = latest.chain
+  if steps is some(count) { chain.truncate(count) }
+  Story { number: whole.returns.size, riddance: latest.riddance, chain }
+}
+
+pub fn holder_in(told: Story?) -> Holder {
+  if told is some(it) { holder_after(it.riddance, it.chain) } else { :you }
+}
+
+// The ring is where a win left it, or with whoever hands it on next, or else with you.
+pub proof fn ring_is_where_the_tale_has_it(whole: Tale, steps: Size?) {
+  claim holder_in(story_so_far(whole, steps)) == holder_at(whole, steps)
+}
+
+spec fn holder_at(whole: Tale, steps: Size?) -> Holder {
+  if whole.victory is some(riddance) { return riddance.holder }
+  latest = whole.returns.last() else return :you
+  if steps is some(count) and count < latest.chain.size { latest.chain[count].from } else { :you }
+}
