@@ -17,6 +17,10 @@ test "in a game of 29 moves, no strip shows an ended habit, and the ending shows
     attempt(tab, "Throw it down the well")
     causes = tab.texts(css(".cause"))
     expect causes.has(habit.title) and not vows[..at].any(ended => causes.has(ended.title))
+
+    // The cat appears in person, and every other cause by its emblem.
+    drawn = Habit.all.filter(it => tab.count(css(".panel [data-habit={it.name}]")) > 0)
+    expect drawn == Habit.all.filter(it => it != :cat and causes.has(it.title))
     expect tab.count(css(".panel .coin")) == costs[at]
     expect tab.count(css(".account .spent")) == costs[at] and tab.count(css(".account .coin")) == 12
     give_up(tab, habit.vow)

@@ -89,6 +89,11 @@ test "a win that ends all sixteen habits shows each, in order, with its own hear
   ]
   expect tab.texts(css(".sacrifice h4")) == expected.map(row => row.0)
   expect tab.texts(css(".sacrifice p")) == expected.map(row => row.1)
+  for at, habit in vows + [Habit.choir] {
+    expect tab.attribute(css(".sacrifice:nth-child({at + 1}) .keepsake"), "data-habit")
+      == habit.name
+  }
+
   expect tab.texts(css(".verdict")) == ["You gave up 35 hearts. It can be done for 17."]
   expect tab.texts(css(".ending button")) == ["Tell it again"]
   expect tab.count(css(".room.unlit")) == 12 and tab.is_visible("35 hearts given up")

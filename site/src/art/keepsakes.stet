@@ -4,7 +4,7 @@ import ./animals { Cat }
 import ./paint { blue, cream, earth, gold, green, ink, orange, pink, plum, red, sky, white, wood }
 
 pub view Keepsake(habit: Habit) {
-  <svg class="ink keepsake" viewBox="-32 -32 64 64" aria-hidden="true">
+  <svg class="ink keepsake" data-habit={habit.name} viewBox="-32 -32 64 64" aria-hidden="true">
     match habit {
       :window => {
         <path d="M-16-19h32v38h-32Z" fill={sky}/>
