@@ -36,17 +36,21 @@ pub spec fn leads_to(earlier: Tale, move: Move, later: Tale) -> Bool {
     :give_up(habit) => later.ended == earlier.ended + [habit]
       and later.returns == earlier.returns
       and later.victory is none
-    :attempt(riddance) if can_come_back(earlier.ring, riddance, earlier.ended) => later.ended
-        == earlier.ended
-      and later.victory is none
-      and later.returns.last() is some(latest)
-      and later.returns == earlier.returns + [latest]
-      and latest.riddance == riddance
-      and latest.sacrifices_before == earlier.ended.size
-    :attempt(riddance) => later.ended == earlier.ended
-      and later.returns == earlier.returns
-      and later.victory == riddance
+    :attempt(riddance) => later.ended == earlier.ended and is_outcome(earlier, riddance, later)
   }
+}
+
+// An attempt wins if the ring can't come back, and otherwise adds one return.
+spec fn is_outcome(earlier: Tale, riddance: Riddance, later: Tale) -> Bool {
+  if not can_come_back(earlier.ring, riddance, earlier.ended) {
+    return later.victory == riddance and later.returns == earlier.returns
+  }
+
+  later.victory is none
+    and later.returns.last() is some(latest)
+    and later.returns == earlier.returns + [latest]
+    and latest.riddance == riddance
+    and latest.sacrifices_before == earlier.ended.size
 }
 
 // The tale is where all of these moves lead, in order, from a fresh start.
@@ -86,11 +90,7 @@ fn replay(ring: Ring, moves: [Move]) -> Tale {
   claim is_tale_of(result, ring, moves)
 
   var tale = Tale(ring)
-  for at, move in moves {
-    invariant is_tale_of(tale, ring, moves[..at])
-
-    _ = make_move(edit tale, move)
-  }
+  for move in moves { _ = make_move(edit tale, move) }
 
   tale
 }
@@ -147,7 +147,6 @@ pub fn Book.play(edit self, move: Move) {
   }
 
   prove @moves_of(@ring) == old @moves_of(@ring) + [move]
-  prove is_tale_of(tale, @ring, @moves_of(@ring))
   proof moves_tell_one_tale(tale, @tale(), @ring, @moves_of(@ring))
 }
 

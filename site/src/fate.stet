@@ -141,8 +141,6 @@ proof fn nothing_is_better(ways: Ways, open: [Handover], start: Holder, other: [
 
   if other.first() is some(step) {
     nothing_is_better(ways, open, step.to, other[1..])
-    prove is_settled(step, ways)
-    prove other == [step] + other[1..]
     if ways.get(step.to) is some(onward) and ways.get(start) is some(known) {
       first_step_keeps_preference(step, onward, other[1..])
       preference_is_transitive(known, [step] + onward, other)
