@@ -13,23 +13,38 @@ It's HTML and SVG, written in Stet, and needs Node 22.15 or later to build. Stet
 
 ## The rules, and what's proved
 
-These are proved for every attempt, in fate.stet, tale.stet and book.stet.
+These are proved for every tale, however long, as it's replayed from a save. The claims are in fate.stet, tale.stet, book.stet and telling.stet.
 
 - **Fate takes the cheapest chain.** No chain of open handovers costs less than the one that brings the ring back. A handover is open if it needs no habit, or needs one that you have.
+- **A tie goes to the longer story.** If two chains are equally long too, fate looks at the handovers that they don't share, and passes over the chain with the one that's lowest in the table in handovers.stet. So from the vicar, the ring reaches Mother by Mrs. Pruitt and not by the stall, since `stall_to_mother` is the lowest of those four rows.
 - **You win just when no chain fits the allowance.** One that costs exactly the allowance fits.
-- **The ring has one holder or resting place at each step.** A return starts where you left the ring, each handover takes it from where the last one put it, and the last gives it to you.
-- **An ended habit never appears in a later return.** No handover of a later return depends on it, and no move brings it back. Starting over begins a new tale, with all of your habits.
+- **The ring has one holder or resting place at each step.** A return starts where you left the ring, each handover takes it from where the last one put it, and the last gives it to you. Partway through the telling, it's with whoever hands it on next.
+- **You can end a habit just when you have it and a return has used it,** until you win.
+- **An ended habit never appears in a later return.** No handover of a later return depends on it, and no run of moves brings it back, rewrites a return or undoes a win. Starting over begins a new tale, with all of your habits.
+- **Every move counts.** A move goes in the book just when the rules allow it, and the tale that's read back follows all of its moves in order, skipping only forbidden ones. The same moves can only tell one tale. Playing or starting over leaves the other rings alone.
+- **Only a winning move changes a best,** to the lower of its score and the earlier best. A saved best that's below the ring's par of 5, 10 or 17 counts as none.
+- **The coin on a choice** is the cost of the cheapest open chain that's made of handovers from your returns. There's no coin if there's no such chain.
 
-The proofs are about calls that return, and take the town's tables as given.
+### Where the proofs stop
+
+- They're about calls that return. `stet prove` lists that as an assumption about `Book.tale`.
+- They take the tables as given: the costs, the allowances, the pars, which habit a handover needs, and which habit replaces which.
+- They run from a book in memory to the tale, the story so far and the ring's holder. They don't cover the browser's storage, the handlers in game.stet that pass on your moves and pace the telling, or any view.
 
 ## What's only tested
 
-- That the search ends, that a tie goes to the longer story, and that every tale can be won.
-- That 5, 10 and 17 hearts can be reached in play, and can't be beaten.
-- That you can only end a habit once a return has used it.
-- That the captions agree with the tables about which habit is involved. The test looks for a telltale word for each.
+- That the search ends, and that giving up what fate uses wins with every ring and riddance.
+- Adding up the hearts for a score. That 5, 10 and 17 can be reached in play, and can't be beaten. That a saved best above 35, which is all the hearts there are, counts as none.
+- That winning shows everything you sacrificed. One test ends all sixteen habits, and reads back each one's title, emblem, hearts and farewell.
+- That no caption or speech bubble speaks of a habit that its handover doesn't need. The tests look for a list of words for each habit, and for any new "you" or "your" in a panel of sheer chance. A paraphrase could get past both, so a checksum also fails at any rewording, until someone has read it.
 - Saving, including a damaged save, full storage and two tabs.
-- All that the page shows and does: the strip, the map, the totals, the diary and the ending.
+- All else that the page shows and does: the strip, the map, the totals, the diary, and the mark on a coin that's too dear for the open ring.
+
+## What's checked at run time, or not at all
+
+- A save that can't be read gives a fresh book.
+- An index, a sum or a `require` that the compiler hasn't proved safe is checked as it runs.
+- A saved best from par to 35 is taken on trust, since the moves that won it are gone once you start over.
 
 ## The code
 
@@ -39,10 +54,10 @@ It's all in site/src.
 |-|-|
 | town, habits, handovers | The town, as tables |
 | fate, tale, par, book | The search, the rules, the best scores and what's saved |
-| game | The page's state, and the pacing of a story |
+| telling, game | The story so far, and the page's state and pacing |
 | script, staging, art/ | The words and the drawings |
 | app and the rest | The views, with their style sheets beside them |
 
-A save holds only the player's moves, so a change to the town's costs retells any saved tale by the new ones.
+A save holds only the player's moves, so a change to the town's costs, or to the order of its handovers, retells saved tales. retelling.tests fails at such a change, so that it's only made on purpose.
 
 The page uses Stet's look, tabs, dialog, toasts and zoomable. It leaves out tooltips, which covered the neighboring choices, and has a line of legend there instead.
