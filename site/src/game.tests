@@ -35,3 +35,52 @@ test "an attempt in a tab that has missed a save is told to its end" {
   wait(20s)
   expect tab.texts(css(".account")) == ["Fate spent 7 of 7: a chance of 1 in 128."]
 }
+
+type Press = throw_it | give_up_fish | begin_again
+
+fn press_in_page(tab: BrowserTab, press: Press) {
+  match press {
+    :throw_it => tab.click("Throw it at a gull")
+    :give_up_fish => tab.click(css(".lesson .vow"))
+    :begin_again => {
+      tab.click("Start over")
+      tab.click("Yes, start over")
+    }
+  }
+}
+
+fn press_in_book(edit book: Book, press: Press) {
+  match press {
+    :throw_it => book.play(:attempt(:at_gull))
+    :give_up_fish => book.play(:give_up(:fish))
+    :begin_again => book.start_over()
+  }
+}
+
+test "whatever save was missed, a press changes the tale that was shown, or else nothing" {
+  set_time_limit(120s)
+  tab = open_saved(:engagement, [:attempt(:off_pier)])
+  var book = stored_book(tab)
+  shown = book.tale()
+
+  // The other tab plays either tale, and leaves either open. Both allow every press.
+  book.ring = :drowned
+  book.play(:attempt(:off_pier))
+  book.ring = each(Ring.engagement, Ring.drowned)
+  press_in_book(edit book, Press.all[each(0..3)])
+  book.ring = each(Ring.engagement, Ring.drowned)
+  save_unheard(tab, book)
+
+  press = Press.all[each(0..3)]
+  is_made = book.tale() == shown
+  if is_made { press_in_book(edit book, press) }
+  press_in_page(tab, press)
+  expect stored_book(tab) == book
+  expect tab.is_visible(script.farewell(:fish)) == (is_made and press == :give_up_fish)
+
+  // Either way, the page catches up and comes to rest.
+  wait(20s)
+  expect tab.count(css("main.ring-{book.ring.name}")) == 1
+  expect tab.count(css(".entry")) == book.tale().returns.size
+  expect not tab.is_disabled("Throw it at a gull")
+}
