@@ -5,24 +5,13 @@ import ./game
 import ./panels { Panels }
 import ./telling { Story }
 
-action ask_to_start_over() {
-  skip if running
-
-  ring = game.tale.ring
-  detail = "You'll get your habits back, and the ring. This diary and the map's threads will go."
-  is_sure = await dialog.confirm("Start this tale over?", detail: detail, accept: "Yes, start over")
-
-  // Another tab may have turned to a different ring while the question was open.
-  if is_sure and game.tale.ring == ring { game.start_over() }
-}
-
 pub view Diary() {
   var rereading: Story? = none
 
   <section class="diary" aria-labelledby="diary-title">
     <header>
       <h2 id="diary-title">"Your diary"</h2>
-      <button class="small" disabled={game.story is none} on.click={ask_to_start_over()}>
+      <button class="small" disabled={game.story is none} on.click={game.ask_to_start_over()}>
         "Start over"
       </button>
     </header>

@@ -45,3 +45,12 @@ test "a yes meant for one tale doesn't erase another" {
   first.click("Yes, start over")
   expect first.is_visible("1. Throw it off the pier")
 }
+
+test "a yes doesn't erase moves that were made after the question was asked" {
+  (first, second) = (open_tab("/"), open_tab("/"))
+  attempt(first, "Throw it off the pier")
+  first.click("Start over")
+  give_up(second, "Give up fish")
+  first.click("Yes, start over")
+  expect second.texts(css(".resolution")) == ["Resolved: Give up fish."]
+}

@@ -1,11 +1,12 @@
 // The page's state: the saved book, and how much of the latest attempt has been told.
 import storage
+import widgets/dialog
 import widgets/toasts
-import ./book { Book }
+import ./book { Book, Move }
 import ./habits { Habit }
 import ./handovers { Handover }
 import ./script
-import ./tale as rules { Ring }
+import ./tale as rules { Ring, Tale }
 import ./telling { holder_in, story_so_far }
 import ./town { Riddance }
 
@@ -39,12 +40,36 @@ pub fn best(ring: Ring) -> Int? {
   if @is_telling { @book_before.best(ring) } else { @saved.value.best(ring) }
 }
 
+// Another tab may have saved since the player was shown this tale, even without this one hearing.
+// What they chose for one tale mustn't be done to another, so it's then refused.
+fn change_tale(shown: Tale, change: pure fn(edit Book)) -> Bool {
+  is_made = @saved.change(book => {
+    if book.tale() != shown { return false }
+    change(edit book)
+    true
+  })
+
+  if not is_made {
+    toasts.show("The story has moved on in another tab, so that wasn't done.")
+  }
+
+  is_made
+}
+
+fn play(move: Move) -> Bool { change_tale(@whole_tale, (edit book) => book.play(move)) }
+
 // The move is saved before it's told, so leaving the page is no way to cheat fate.
-pub action attempt(riddance: Riddance) {
-  skip if running
+pub fn attempt(riddance: Riddance) {
+  if @is_telling { return }
 
   @book_before = @saved.value
-  @saved.change(book => book.play(:attempt(riddance)))
+  if play(:attempt(riddance)) { tell() }
+}
+
+// This mustn't save. A save that comes upon another tab's calls `finish_telling`, which stops this.
+action tell() {
+  restart if running
+
   @steps_told = 0
   await next_draw()
   Window.focus("story-title")
@@ -71,8 +96,7 @@ pub fn skip_ahead() {
 }
 
 pub fn give_up(habit: Habit) {
-  @saved.change(book => book.play(:give_up(habit)))
-  toasts.show(script.farewell(habit))
+  if play(:give_up(habit)) { toasts.show(script.farewell(habit)) }
 }
 
 pub fn open_tale(ring: Ring) {
@@ -81,13 +105,21 @@ pub fn open_tale(ring: Ring) {
   Window.scroll_into_view("masthead")
 }
 
-pub fn start_over() {
+pub action ask_to_start_over() {
+  skip if running
+
+  shown = @whole_tale
+  detail = "You'll get your habits back, and the ring. This diary and the map's threads will go."
+  is_sure = await dialog.confirm("Start this tale over?", detail: detail, accept: "Yes, start over")
+  if is_sure { start_over(shown) }
+}
+
+pub fn start_over(shown: Tale) {
   finish_telling()
-  @saved.change(book => book.start_over())
-  Window.scroll_into_view("masthead")
+  if change_tale(shown, (edit book) => book.start_over()) { Window.scroll_into_view("masthead") }
 }
 
 fn finish_telling() {
-  attempt.stop()
+  tell.stop()
   @steps_told = none
 }

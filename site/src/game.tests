@@ -77,6 +77,7 @@ test "whatever save was missed, a press changes the tale that was shown, or else
   press_in_page(tab, press)
   expect stored_book(tab) == book
   expect tab.is_visible(script.farewell(:fish)) == (is_made and press == :give_up_fish)
+  expect tab.is_visible("The story has moved on in another tab, so that wasn't done.") != is_made
 
   // Either way, the page catches up and comes to rest.
   wait(20s)
