@@ -36,15 +36,18 @@ test "an attempt in a tab that has missed a save is told to its end" {
   expect tab.texts(css(".account")) == ["Fate spent 7 of 7: a chance of 1 in 128."]
 }
 
+// Finding a button by its label is much slower, which adds up over all of the cases below.
+const gull_button = ".choice[aria-label='Throw it at a gull']"
+
 type Press = throw_it | give_up_fish | begin_again
 
 fn press_in_page(tab: BrowserTab, press: Press) {
   match press {
-    :throw_it => tab.click("Throw it at a gull")
+    :throw_it => tab.click(css(gull_button))
     :give_up_fish => tab.click(css(".lesson .vow"))
     :begin_again => {
-      tab.click("Start over")
-      tab.click("Yes, start over")
+      tab.click(css(".diary header button"))
+      tab.click(css("dialog button", text: "Yes, start over"))
     }
   }
 }
@@ -76,12 +79,13 @@ test "whatever save was missed, a press changes the tale that was shown, or else
   if is_made { press_in_book(edit book, press) }
   press_in_page(tab, press)
   expect stored_book(tab) == book
-  expect tab.is_visible(script.farewell(:fish)) == (is_made and press == :give_up_fish)
-  expect tab.is_visible("The story has moved on in another tab, so that wasn't done.") != is_made
+  notices = tab.texts(css(".toast")).join(" ")
+  expect notices.contains(script.farewell(:fish)) == (is_made and press == :give_up_fish)
+  expect notices.contains("The story has moved on in another tab, so that wasn't done.") != is_made
 
   // Either way, the page catches up and comes to rest.
   wait(20s)
   expect tab.count(css("main.ring-{book.ring.name}")) == 1
   expect tab.count(css(".entry")) == book.tale().returns.size
-  expect not tab.is_disabled("Throw it at a gull")
+  expect not tab.is_disabled(css(gull_button))
 }

@@ -1,6 +1,6 @@
 // Steps that the page tests share.
 import json
-import test_tabs { BrowserTab, css, open_tab }
+import test_tabs { BrowserTab, css, open_blank_tab }
 import ./book { Book, Move }
 import ./tale { Ring }
 
@@ -8,9 +8,9 @@ import ./tale { Ring }
 pub fn open_saved(ring: Ring, moves: [Move]) -> BrowserTab {
   var saved = Book { ring }
   saved.moves[ring] = moves
-  tab = open_tab("/")
+  tab = open_blank_tab()
   tab.store(:local, "book", json.encode(saved))
-  tab.reload()
+  tab.visit("/")
   tab
 }
 
