@@ -54,6 +54,18 @@ test "a needless sacrifice counts too, and telling it again gives everything bac
   expect tab.is_visible("All the lights are on") and tab.count(css(".panel, .thread")) == 0
 }
 
+test "telling it again doesn't erase a win unless you say yes" {
+  tab = open_tab("/")
+  shut_out_the_sea(tab)
+  attempt(tab, "Throw it again")
+  won = tab.stored(:local, "book")
+  tab.click("Tell it again")
+  expect tab.stored(:local, "book") == won
+  tab.click("Cancel")
+  tab.reload()
+  expect tab.count(css(".sacrifice")) == 3 and tab.count(css(".entry")) == 3
+}
+
 test "a win that ends all sixteen habits shows each, in order, with its own hearts and farewell" {
   vows: List<Habit> = [
     :swim, :walks, :tea, :letters, :fish, :cat, :quiz, :lunch, :eggs, :buns, :garden, :birds,
