@@ -1,6 +1,7 @@
 import widgets/dialog
 import widgets/tabs
 import widgets/toasts
+import ./book { Book }
 import ./choices { Choices }
 import ./diary { Diary }
 import ./game
@@ -9,6 +10,9 @@ import ./masthead { Masthead }
 import ./prologue { Prologue }
 import ./strip { Strip }
 import ./town_map { TownMap }
+
+// Whichever control leads there, a tale is only erased once the player has said yes.
+claim before Book.start_over(_) { dialog.confirm returned true }
 
 view Page() {
   <main class="light ring-{game.tale.ring.name}">
