@@ -33,7 +33,7 @@ pub view Ending() {
         "You gave up {@lost} hearts. "
         if @lost > @least { "It can be done for {@least}." } else { "It can't be done for less." }
       </p>
-      <button on.click={game.start_over(game.tale)}>"Tell it again"</button>
+      <button on.click={game.ask_to_start_over()}>"Tell it again"</button>
       if Ring.all.get(Int(game.tale.ring) + 1) is some(next) {
         <button class="primary" on.click={game.open_tale(next)}>"Next: {next.title}"</button>
       }

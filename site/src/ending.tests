@@ -51,6 +51,7 @@ test "a needless sacrifice counts too, and telling it again gives everything bac
   expect tab.count(css(".sacrifice")) == 4
   expect tab.texts(css(".verdict")) == ["You gave up 8 hearts. It can be done for 5."]
   tab.click("Tell it again")
+  tab.click("Yes, start over")
   expect tab.is_visible("All the lights are on") and tab.count(css(".panel, .thread")) == 0
 }
 

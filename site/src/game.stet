@@ -111,10 +111,8 @@ pub action ask_to_start_over() {
   shown = @whole_tale
   detail = "You'll get your habits back, and the ring. This diary and the map's threads will go."
   is_sure = await dialog.confirm("Start this tale over?", detail: detail, accept: "Yes, start over")
-  if is_sure { start_over(shown) }
-}
+  if not is_sure { return }
 
-pub fn start_over(shown: Tale) {
   finish_telling()
   if change_tale(shown, (edit book) => book.start_over()) { Window.scroll_into_view("masthead") }
 }
