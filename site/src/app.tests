@@ -51,6 +51,14 @@ test "a damaged save gives a fresh tale" {
   expect tab.texts(css("#story h2")) == ["Attempt 1: Throw it off the pier"]
 }
 
+test "the page says so if it can't read your save" {
+  tab = open_tab("/")
+  moves = `[["engagement",[{"attempt":"at_gull"}]],["drowned",[{"attempt":"at_moon"}]]]`
+  tab.store(:local, "book", `{"moves":` + moves + "}")
+  tab.reload()
+  expect tab.has_text(css("main"), "Your saved tales couldn't be read")
+}
+
 test "a phone shows each return's lesson without scrolling by hand" {
   tab = open_tab("/")
   tab.resize(360, 700)
