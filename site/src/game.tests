@@ -89,3 +89,21 @@ test "whatever save was missed, a press changes the tale that was shown, or else
   expect tab.count(css(".entry")) == book.tale().returns.size
   expect not tab.is_disabled(css(gull_button))
 }
+
+test "a save is either shown, or reported and kept aside" {
+  tab = open_saved(:engagement, [:attempt(:off_pier), :give_up(:fish)])
+  whole = json.encode(stored_book(tab))
+  var saves: List<Text> = [whole, "", "null", "[]"]
+  for at in 1..whole.size by 9 {
+    saves.extend([whole[..at], "{whole[..at]}x{whole[at + 1..]}"])
+  }
+
+  for save in saves {
+    is_readable = json.try_decode<Book>(save) is not none
+    tab.store(:local, "book", save)
+    expect tab.count(css(".unreadable")) == (if is_readable { 0 } else { 1 })
+    tab.click(css(gull_button))
+    expect tab.count(css(".unreadable")) == 0 and tab.count(css("#story")) == 1
+    expect is_readable or tab.stored(:local, "book.unread") == save
+  }
+}
