@@ -17,6 +17,11 @@ claim before Book.start_over(_) { dialog.confirm returned true }
 view Page() {
   <main class="light ring-{game.tale.ring.name}">
     <Masthead/>
+    if game.is_save_unreadable {
+      <p class="alert warning unreadable" role="alert">
+        "Your saved tales couldn't be read. If you play on, a new book will take their place."
+      </p>
+    }
     <tabs.Panel id="rings" class="tale">
       <div class="spread">
         <TownMap/>

@@ -15,6 +15,7 @@ const panel_time = 1500ms
 
 live saved = storage.slot("book", Book {}, on.outside_change: finish_telling())
 live whole_tale = @saved.value.tale()
+pub live is_save_unreadable = @saved.is_unreadable
 
 // How many of the latest attempt's handovers have been told, or none if they all have.
 var steps_told: Size? = none

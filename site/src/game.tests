@@ -100,6 +100,7 @@ test "a save is either shown, or reported and kept aside" {
 
   for save in saves {
     is_readable = json.try_decode<Book>(save) is not none
+    tab.store(:local, "book.unread", none)
     tab.store(:local, "book", save)
     expect tab.count(css(".unreadable")) == (if is_readable { 0 } else { 1 })
     tab.click(css(gull_button))
