@@ -1,5 +1,5 @@
 import test_tabs { css, open_tab, wait }
-import ./playing { attempt }
+import ./playing { attempt, open_saved }
 
 with test_tabs
 
@@ -38,4 +38,14 @@ test "the map keeps the handovers of earlier returns, with their costs" {
   expect tab.count(css(".thread")) == 6 and tab.count(css(".thread.taken")) == 2
   expect tab.texts(css(".toll.skipper_to_fishmonger")) == ["1"]
   expect tab.texts(css(".toll.home_by_swim")) == ["3"]
+}
+
+test "the ways to and from the chimney both show their costs" {
+  tab = open_saved(:drowned, [
+    :attempt(:in_churchyard), :give_up(:cat), :attempt(:at_gull), :give_up(:buns),
+    :attempt(:at_gull), :give_up(:birds), :attempt(:to_sailor), :give_up(:quiz),
+    :attempt(:in_churchyard),
+  ])
+  there = tab.bounding_box(css(".toll.magpie_to_chimney text"))
+  expect not there.overlaps(tab.bounding_box(css(".toll.chimney_to_magpie text")))
 }
