@@ -76,6 +76,13 @@ fn bend(step: Handover) -> (Int, Int) {
   )
 }
 
+fn halfway(step: Handover) -> (Int, Int) {
+  ((from_x, from_y), (to_x, to_y), (x, y)) = (spot(step.from), spot(step.to), bend(step))
+  ((from_x + 2 * x + to_x) / 4, (from_y + 2 * y + to_y) / 4 - waist)
+}
+
+fn ring_spot(holder: Holder) -> (Int, Int) { (spot(holder).0 + 28, spot(holder).1 - 36) }
+
 view Thread(step: Handover) {
   ((from_x, from_y), (to_x, to_y), (x, y)) = (spot(step.from), spot(step.to), bend(step))
 
@@ -89,13 +96,10 @@ view Thread(step: Handover) {
 
 // The marker halfway along a thread, which has its cost and points the way that it runs.
 view Toll(step: Handover) {
-  ((from_x, from_y), (to_x, to_y), (x, y)) = (spot(step.from), spot(step.to), bend(step))
+  ((from_x, from_y), (to_x, to_y), (x, y)) = (spot(step.from), spot(step.to), halfway(step))
   heading = F64(to_y - from_y).atan2(F64(to_x - from_x))
 
-  <g
-    class="toll {step.name}"
-    transform="translate({(from_x + 2 * x + to_x) / 4} {(from_y + 2 * y + to_y) / 4 - waist})"
-  >
+  <g class="toll {step.name}" transform="translate({x} {y})">
     if is_open(step, game.tale.ended) {
       <path d="M18 0 6 9A11 11 0 1 1 6-9Z" fill={paint.gold} style.rotate="{heading}rad"/>
       <text y="5">"{step.cost}"</text>
@@ -108,9 +112,9 @@ view Toll(step: Handover) {
 
 // There's one ring on the map, which glides when its holder changes.
 view Traveler(holder: Holder) {
-  (x, y) = spot(holder)
+  (x, y) = ring_spot(holder)
 
-  <g class="traveler" style.translate="{x + 28}px {y - 36}px"><Jewel/></g>
+  <g class="traveler" style.translate="{x}px {y}px"><Jewel/></g>
 }
 
 view Inhabitant(holder: Holder) {

@@ -1,5 +1,6 @@
 import test_tabs { css, open_tab, wait }
 import ./playing { attempt, open_saved }
+import ./town { Riddance }
 
 with test_tabs
 
@@ -48,4 +49,19 @@ test "the ways to and from the chimney both show their costs" {
   ])
   there = tab.bounding_box(css(".toll.magpie_to_chimney text"))
   expect not there.overlaps(tab.bounding_box(css(".toll.chimney_to_magpie text")))
+}
+
+fn distance(a: (Int, Int), b: (Int, Int)) -> F64 { F64(a.0 - b.0).hypot(F64(a.1 - b.1)) }
+
+// A marker's point reaches 18 from its middle, the ring's halo 17, and a digit 6.
+test "every marker's cost can be read, whichever others show and wherever the ring rests" {
+  rests = [Holder.you] + Riddance.all.map(riddance => riddance.holder)
+  hidden = Handover.all.filter(step => {
+    (x, y) = halfway(step)
+    not (6 <= x <= scenery.width - 6 and 6 <= y <= scenery.height - 6)
+      or Handover.all.any(other => other != step and distance((x, y), halfway(other)) < 24.0)
+      or rests.any(holder => distance((x, y), ring_spot(holder)) < 23.0)
+  })
+
+  expect hidden == []
 }
