@@ -6,7 +6,7 @@ import ./art/scenery { Scenery }
 import ./game
 import ./handovers { Handover }
 import ./tale { is_open }
-import ./town { Holder }
+import ./town { Holder, Riddance }
 
 // Threads are tied on this far above a holder's feet.
 const waist = 20
@@ -65,23 +65,51 @@ pub view TownMap() {
   </Zoomable>
 }
 
-// The control point of a handover's curve. Two handovers join the magpie to you, so the side that
-// a curve bows to goes by its cost, which keeps those apart.
-fn bend(step: Handover) -> (Int, Int) {
+fn ring_spot(holder: Holder) -> (Int, Int) { (spot(holder).0 + 28, spot(holder).1 - 36) }
+
+// How far a thread may bow to either side, in 32nds of its length. The best come first.
+const bows = [4, -4, 3, -3, 5, -5, 2, -2, 6, -6, 7, -7, 8, -8]
+
+// A marker's cost can be read if no other marker, nor the ring, is nearer than this.
+const elbow_room = 24
+
+const markers = place_markers()
+
+// Bows each thread until its marker has room. The shortest have the least leeway, so they go first.
+fn place_markers() -> Map<Handover, (Int, Int)> {
+  var taken = [ring_spot(:you)] + Riddance.all.map(riddance => ring_spot(riddance.holder))
+  var placed = Map<Handover, (Int, Int)>()
+  for step in Handover.all.sorted_by(step => squared_distance(spot(step.from), spot(step.to))) {
+    bow = bows.first_where(bow => has_room(bowed(step, bow), taken))
+    marker = bowed(step, bow else panic("the map has room for every marker"))
+    placed[step] = marker
+    taken.push(marker)
+  }
+
+  placed
+}
+
+fn bowed(step: Handover, bow: Int) -> (Int, Int) {
   ((from_x, from_y), (to_x, to_y)) = (spot(step.from), spot(step.to))
-  side = if step.cost % 2 == 0 { 1 } else { -1 }
   (
-    (from_x + to_x) / 2 + side * (from_y - to_y) / 4,
-    (from_y + to_y) / 2 + side * (to_x - from_x) / 4,
+    (from_x + to_x) / 2 + bow * (from_y - to_y) / 32,
+    (from_y + to_y) / 2 + bow * (to_x - from_x) / 32 - waist,
   )
 }
 
-fn halfway(step: Handover) -> (Int, Int) {
-  ((from_x, from_y), (to_x, to_y), (x, y)) = (spot(step.from), spot(step.to), bend(step))
-  ((from_x + 2 * x + to_x) / 4, (from_y + 2 * y + to_y) / 4 - waist)
+fn has_room(point: (Int, Int), taken: [(Int, Int)]) -> Bool {
+  taken.all(other => squared_distance(point, other) >= elbow_room.pow(2))
 }
 
-fn ring_spot(holder: Holder) -> (Int, Int) { (spot(holder).0 + 28, spot(holder).1 - 36) }
+fn squared_distance(a: (Int, Int), b: (Int, Int)) -> Int { (a.0 - b.0).pow(2) + (a.1 - b.1).pow(2) }
+
+fn halfway(step: Handover) -> (Int, Int) { markers.get(step) else panic("every marker is placed") }
+
+// The control point that takes a handover's curve through its marker.
+fn bend(step: Handover) -> (Int, Int) {
+  ((from_x, from_y), (to_x, to_y), (x, y)) = (spot(step.from), spot(step.to), halfway(step))
+  (2 * x - (from_x + to_x) / 2, 2 * (y + waist) - (from_y + to_y) / 2)
+}
 
 view Thread(step: Handover) {
   ((from_x, from_y), (to_x, to_y), (x, y)) = (spot(step.from), spot(step.to), bend(step))

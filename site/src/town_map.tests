@@ -65,3 +65,11 @@ test "every marker's cost can be read, whichever others show and wherever the ri
 
   expect hidden == []
 }
+
+test "every marker is on its own thread" {
+  for step in Handover.all {
+    ((from_x, from_y), (to_x, to_y), (x, y)) = (spot(step.from), spot(step.to), bend(step))
+    middle = ((from_x + 2 * x + to_x) / 4, (from_y + 2 * y + to_y) / 4 - waist)
+    expect middle == halfway(step)
+  }
+}
