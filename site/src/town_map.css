@@ -1,5 +1,10 @@
 .map { align-self: start; border: var(--line); border-radius: var(--radius); overflow: hidden }
 
+.map:has(:global(.zoomable-frame:focus-visible)) {
+  outline: 2px solid var(--red);
+  outline-offset: 2px;
+}
+
 .name {
   font: italic 700 14px var(--serif);
   stroke: var(--white);
