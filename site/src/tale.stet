@@ -77,6 +77,11 @@ pub fn open_handovers(ended: [Habit]) -> List<Handover> {
     if step.habit is some(habit) and is_kept(habit, ended) { result.has(step) }
   }
 
+  // Fate can't use a habit that you don't have, even one that you'd take up later.
+  claim every step in result {
+    if step.habit is some(habit) { is_kept(habit, ended) }
+  }
+
   Handover.all.filter(step => is_open(step, ended))
 }
 
