@@ -111,14 +111,29 @@ pub fn Tale.attempt(edit self, riddance: Riddance) {
       })
   }
 
+  // No return leaves you helpless. You can always break its last link.
+  claim if @victory is none and @returns.last() is some(latest) {
+    latest.chain.last() is some(step) and step.habit is some(habit) and @can_give_up(habit)
+  }
+
   claim @ended == old @ended and @ring == old @ring
 
   if cheapest_chain(riddance.holder, open_handovers(@ended)) is some(chain)
       and cost_of(chain) <= @ring.allowance {
+    proof last_link_is_a_habit(chain, riddance, @ring)
     @returns.push(Return { riddance, chain, sacrifices_before: @ended.size })
   } else {
     @victory = riddance
   }
+}
+
+// Sheer chance can only hand you the ring by a miracle, which fate can never afford.
+proof fn last_link_is_a_habit(chain: [Handover], riddance: Riddance, ring: Ring) {
+  require leads_home(chain, riddance.holder, Handover.all) and cost_of(chain) <= ring.allowance
+  claim chain.last() is some(step) and step.habit is not none
+
+  prove chain.size > 0
+  prove chain[chain.size - 1].cost <= cost_of(chain)
 }
 
 pub fn Tale.has_seen(self, step: Handover) -> Bool { @returns.any(past => past.chain.has(step)) }
