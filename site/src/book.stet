@@ -10,14 +10,17 @@ import ./town { Riddance }
 pub type Move = attempt(Riddance) | give_up(Habit)
 
 // Each ring has a tale of its own, and `ring` says which is open. `bests` has the least joy that
-// each has been lost for. A save can say anything there, so read it by `best`.
-pub data Book {
-  ring: Ring = :engagement,
+// each has been lost for. A save can say anything there, so read it by `best`. Other files can turn
+// to a ring, but can only change its moves and its best by `play` and `start_over`.
+pub type Book {
+  pub ring: Ring = :engagement,
   moves: Map<Ring, List<Move>> = Map(),
   bests: Map<Ring, Int> = Map(),
 }
 
-Book is Json
+pub Book is Json
+
+pub fn Book.new() -> Book { Book {} }
 
 // Until you win, you may make any attempt, and end any habit of yours that a return has used.
 pub spec fn is_allowed(tale: Tale, move: Move) -> Bool {

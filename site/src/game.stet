@@ -13,7 +13,7 @@ import ./town { Riddance }
 const searching_time = 1800ms
 const panel_time = 1500ms
 
-live saved = storage.slot("book", Book {}, on.outside_change: finish_telling())
+live saved = storage.slot("book", Book(), on.outside_change: finish_telling())
 live whole_tale = @saved.value.tale()
 pub live is_save_unreadable = @saved.is_unreadable
 
@@ -21,7 +21,7 @@ pub live is_save_unreadable = @saved.is_unreadable
 var steps_told: Size? = none
 
 // A new best would give away a win, so the earlier ones are shown until it has been told.
-var book_before = Book {}
+var book_before = Book()
 
 pub live is_telling = @steps_told is not none
 pub live is_searching = @steps_told == 0

@@ -6,8 +6,10 @@ import ./tale { Ring }
 
 // Opens the page on a tale in which these moves have been made.
 pub fn open_saved(ring: Ring, moves: [Move]) -> BrowserTab {
-  var saved = Book { ring }
-  saved.moves[ring] = moves
+  var saved = Book()
+  saved.ring = ring
+  for move in moves { saved.play(move) }
+
   tab = open_blank_tab()
   tab.store(:local, "book", json.encode(saved))
   tab.visit("/")
