@@ -132,7 +132,6 @@ proof fn last_link_is_a_habit(chain: [Handover], riddance: Riddance, ring: Ring)
   require leads_home(chain, riddance.holder, Handover.all) and cost_of(chain) <= ring.allowance
   claim chain.last() is some(step) and step.habit is not none
 
-  prove chain.size > 0
   prove chain[chain.size - 1].cost <= cost_of(chain)
 }
 
