@@ -11,6 +11,14 @@ After a return, you may end any habit that fate has used. That costs hearts, and
 
 It's HTML and SVG, written in Stet, and needs Node 22.15 or later to build. Stet's pages are experimental, and this one has only been tried in Chromium.
 
+## Questions for the owner
+
+The spec says nothing about saving.
+
+- **Should part of a damaged save be rescued?** One move that can't be read sets aside all three tales and their bests. The page could keep the rings that it can still read.
+- **Should a best be checked?** One that's been edited to anything from par to 35 is believed. To check it, saves would have to keep the winning moves, and today's bests have none.
+- **Should saves outlast a crash?** A browser that's killed can lose its last minute of moves. Stet's `:unsent` storage wouldn't, but today's saves would have to be moved there.
+
 ## The rules, and what's proved
 
 These are proved for every tale, however long, as it's replayed from a save. The claims are in fate.stet, tale.stet, book.stet and telling.stet.
@@ -20,16 +28,19 @@ These are proved for every tale, however long, as it's replayed from a save. The
 - **You win just when no chain fits the allowance.** One that costs exactly the allowance fits.
 - **The ring has one holder or resting place at each step.** A return starts where you left the ring, each handover takes it from where the last one put it, and the last gives it to you. Partway through the telling, it's with whoever hands it on next.
 - **You can end a habit just when you have it and a return has used it,** until you win.
+- **Every return has a link that you can break.** When the ring comes back, its last handover needs a habit that you can then end.
 - **An ended habit never appears in a later return.** No handover of a later return depends on it, and no run of moves brings it back, rewrites a return or undoes a win. Starting over begins a new tale, with all of your habits.
 - **Every move counts.** A move goes in the book just when the rules allow it, and the tale that's read back follows all of its moves in order, skipping only forbidden ones. The same moves can only tell one tale. Playing or starting over leaves the other rings alone.
 - **Only a winning move changes a best,** to the lower of its score and the earlier best. A saved best that's below the ring's par of 5, 10 or 17 counts as none.
 - **The coin on a choice** is the cost of the cheapest open chain that's made of handovers from your returns. There's no coin if there's no such chain.
 
+One claim, in app.stet, is about the page: **no control starts a tale over until you've said yes to a question.** That it's the right question, and the right tale, is only tested.
+
 ### Where the proofs stop
 
 - They're about calls that return. `stet prove` lists that as an assumption about `Book.tale`.
 - They take the tables as given: the costs, the allowances, the pars, which habit a handover needs, and which habit replaces which.
-- They run from a book in memory to the tale, the story so far and the ring's holder. They don't cover the browser's storage, the handlers in game.stet that pass on your moves and pace the telling, or any view.
+- The rules' proofs run from a book in memory to the tale, the story so far and the ring's holder. They don't cover the browser's storage, the handlers in game.stet that pass on your moves and pace the telling, or any view. A handler can't reach a book's moves or bests, but no claim stops it from saving a whole new book.
 
 ## What's only tested
 
@@ -38,11 +49,13 @@ These are proved for every tale, however long, as it's replayed from a save. The
 - That winning shows everything you sacrificed. One test ends all sixteen habits, and reads back each one's title, emblem, hearts and farewell.
 - That no caption or speech bubble speaks of a habit that its handover doesn't need. The tests look for a list of words for each habit, and for any new "you" or "your" in a panel of sheer chance. A paraphrase could get past both, so a checksum also fails at any rewording, until someone has read it.
 - Saving, including a damaged save, full storage and two tabs.
+- That a move or a fresh start only changes the tale that you were shown. If another tab has played on in it, or turned to another ring, yours is refused, and the page says so and catches up.
+- That no marker on the map hides another's cost, and nor does the ring at rest. A marker may cover a name.
 - All else that the page shows and does: the strip, the map, the totals, the diary, and the mark on a coin that's too dear for the open ring.
 
 ## What's checked at run time, or not at all
 
-- A save that can't be read gives a fresh book.
+- A save that can't be read gives a fresh book, and a warning. If you play on, its text is kept in the browser's storage as `book.unread`.
 - An index, a sum or a `require` that the compiler hasn't proved safe is checked as it runs.
 - A saved best from par to 35 is taken on trust, since the moves that won it are gone once you start over.
 
