@@ -1,5 +1,8 @@
-import test_tabs { css, open_tab, wait }
-import ./playing { attempt, open_saved }
+import test_tabs { BoundingBox, BrowserTab, css, open_tab, wait }
+import ./book { Move }
+import ./habits { Habit }
+import ./playing { attempt, give_up, open_saved }
+import ./tale { Ring }
 import ./town { Riddance }
 
 with test_tabs
@@ -72,4 +75,70 @@ test "every marker is on its own thread" {
     middle = ((from_x + 2 * x + to_x) / 4, (from_y + 2 * y + to_y) / 4 - waist)
     expect middle == halfway(step)
   }
+}
+
+// Opens a tale with motion reduced, so that each figure stands still to be measured.
+fn open_still(ring: Ring, moves: [Move]) -> BrowserTab {
+  tab = open_saved(ring, moves)
+  tab.resize(1280, 800)
+  tab.set_reduced_motion(true)
+  tab
+}
+
+// The boxes of the figures and names that are under a marker.
+fn covered(tab: BrowserTab) -> List<BoundingBox> {
+  tolls = tab.bounding_boxes(css(".toll"))
+  parts = tab.bounding_boxes(css(".map .figure, .map .name"))
+  parts.filter(part => tolls.any(toll => toll.overlaps(part)))
+}
+
+test "the crab's marker is clear of Tam, and becomes a cross in the same place" {
+  tab = open_still(:engagement, [:attempt(:off_pier), :give_up(:fish), :attempt(:off_pier)])
+  expect tab.texts(css(".route"))[0] == "Back for 7 coins: the seabed → the beach → the crab → me."
+  expect tab.count(css(".toll")) == 7 and tab.count(css(".toll", text: "×")) == 1
+  crab = css(".toll.home_by_swim")
+  expect tab.texts(crab) == ["3"] and covered(tab) == []
+
+  place = tab.attribute(crab, "transform") else panic("a marker has a place")
+  give_up(tab, "Give up swimming")
+  expect tab.texts(crab) == ["×"] and tab.attribute(crab, "transform") == place
+  expect covered(tab) == []
+}
+
+test "the markers from the gull are clear of you and your cat" {
+  tab = open_still(:engagement, [:attempt(:at_gull)])
+  expect tab.texts(css(".route"))
+    == ["Back for 4 coins: the gull → Bram the baker → Mrs. Pruitt → me."]
+  expect tab.texts(css(".toll")) == ["1", "1", "2"] and covered(tab) == []
+}
+
+test "the markers from the sailor are clear of Mr. Pike, who stands in their way" {
+  tab = open_still(:engagement, [:attempt(:to_sailor)])
+  expect tab.texts(css(".route")) == ["Back for 4 coins: Sailor Ivo → Chef Odile → me."]
+  expect tab.texts(css(".toll")) == ["2", "2"] and covered(tab) == []
+}
+
+test "every name can be read after trying all twelve ways" {
+  tab = open_still(:engagement, Riddance.all.map(riddance => Move.attempt(riddance)))
+  expect tab.count(css(".toll")) == 22 and tab.count(css(".map .name")) == 25
+  expect covered(tab) == []
+}
+
+// Fourteen throws down the well, each followed by a sacrifice.
+fn long_tale() -> List<Move> {
+  vows: List<Habit> = [
+    :garden, :tea, :choir, :lunch, :letters, :bargains, :fish, :buns, :swim, :walks, :cat, :quiz,
+    :fire, :eggs,
+  ]
+  var moves = List<Move>()
+  for habit in vows { moves.extend([:attempt(:down_well), :give_up(habit)]) }
+
+  moves
+}
+
+test "every name can be read after fourteen returns" {
+  tab = open_still(:drowned, long_tale())
+  expect tab.count(css(".resolution")) == 14
+  expect tab.texts(css(".route"))[0].starts_with("Back for 12 coins")
+  expect covered(tab) == []
 }
