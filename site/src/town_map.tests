@@ -1,5 +1,5 @@
 import test_tabs { BoundingBox, BrowserTab, css, open_tab, wait }
-import ./book { Move }
+import ./book { Book, Move }
 import ./habits { Habit }
 import ./playing { attempt, give_up, open_saved }
 import ./tale { Ring }
@@ -141,4 +141,52 @@ test "every name can be read after fourteen returns" {
   expect tab.count(css(".resolution")) == 14
   expect tab.texts(css(".route"))[0].starts_with("Back for 12 coins")
   expect covered(tab) == []
+}
+
+// Measures what the browser has drawn, in the map's own units.
+fn measure(tab: BrowserTab, selector: Str) -> List<BoundingBox> {
+  map = tab.bounding_box(css(".map .ink"))
+  scale = F64(scenery.width) / map.width
+  tab.bounding_boxes(css(selector)).map(box => BoundingBox {
+    x: (box.x - map.x) * scale,
+    y: (box.y - map.y) * scale,
+    width: box.width * scale,
+    height: box.height * scale,
+  })
+}
+
+fn distance_to(box: BoundingBox, point: (Int, Int)) -> F64 {
+  (x, y) = (F64(point.0), F64(point.1))
+  (x - x.clamp(box.x, box.x + box.width)).hypot(y - y.clamp(box.y, box.y + box.height))
+}
+
+// A browser's boxes leave out the outlines, which add 1 to a marker's 18, and up to 2 to the rest.
+test "no marker that any tale could show reaches a name or a figure" {
+  tab = open_still(:engagement, [])
+  tab.resize(each(320, 1280), 800)
+  parts = measure(tab, ".map .figure, .map .name")
+  expect parts.size == 26 + 25
+  covering = Handover.all.filter(step => parts.any(part => distance_to(part, halfway(step)) < 21.0))
+  expect covering == []
+}
+
+// The tests of all 78 markers take this for granted. A turned marker's box has corners, which are
+// up to 21.1 from its middle.
+test "a marker is drawn at its own place and size, with a cost or a cross" {
+  tab = open_still(:drowned, long_tale())
+  var book = Book()
+  book.ring = :drowned
+  for move in long_tale() { book.play(move) }
+
+  tale = book.tale()
+  seen = Handover.all.filter(step => tale.has_seen(step))
+  boxes = measure(tab, ".toll")
+  expect boxes.size == seen.size and tab.count(css(".thread")) == seen.size
+  for at, box in boxes {
+    (x, y) = (F64(halfway(seen[at]).0), F64(halfway(seen[at]).1))
+    least = if is_open(seen[at], tale.ended) { 10.5 } else { 8.5 }
+    for reach in [x - box.x, y - box.y, box.x + box.width - x, box.y + box.height - y] {
+      expect least <= reach <= 21.5
+    }
+  }
 }
