@@ -65,40 +65,94 @@ pub view TownMap() {
   </Zoomable>
 }
 
+fn has_name(holder: Holder) -> Bool { holder != :chimney }
+
 fn ring_spot(holder: Holder) -> (Int, Int) { (spot(holder).0 + 28, spot(holder).1 - 36) }
 
-// How far a thread may bow to either side, in 32nds of its length. The best come first.
-const bows = [4, -4, 3, -3, 5, -5, 2, -2, 6, -6, 7, -7, 8, -8]
+data Area { left: Int, top: Int, right: Int, bottom: Int }
 
-// A marker's cost can be read if no other marker, nor the ring, is nearer than this.
-const elbow_room = 24
+fn Area.overlaps(self, other: Area) -> Bool {
+  @left < other.right and other.left < @right and @top < other.bottom and other.top < @bottom
+}
 
+// How far each of these can reach from its middle. A marker may be turned any way.
+const marker_reach = 21
+const cost_reach = 9
+const ring_reach = 17
+
+fn square(middle: (Int, Int), reach: Int) -> Area {
+  (x, y) = middle
+  Area { left: x - reach, top: y - reach, right: x + reach, bottom: y + reach }
+}
+
+// People are tall and narrow, and the animals and places are squat.
+fn figure_area(holder: Holder) -> Area {
+  (x, y) = spot(holder)
+  is_squat = holder.is_place() or holder is :gull | :magpie | :hen | :cat | :dog | :mackerel | :crab
+  if is_squat {
+    return Area { left: x - 29, top: y - 49, right: x + 27, bottom: y + 1 }
+  }
+
+  Area { left: x - 18, top: y - 64, right: x + 22, bottom: y + 1 }
+}
+
+// The font depends on the device, so this allows for a wide one.
+fn name_area(holder: Holder) -> Area {
+  (x, y) = spot(holder)
+  reach = 4 * holder.title.size + 5
+  Area { left: x - reach, top: y, right: x + reach, bottom: y + 20 }
+}
+
+// A marker's offset from the middle of a straight thread, in 32nds of the thread's length.
+data Shift { along: Int, bow: Int }
+
+// A gentle bow comes first. Any farther along, and a thread would overshoot its end.
+fn shifts_by_preference() -> List<Shift> {
+  var shifts = List<Shift>()
+  for along in -8..=8 {
+    for bow in reverse -24..=24 { shifts.push(Shift { along, bow }) }
+  }
+
+  shifts.sorted_by(shift => shift.along.pow(2) + (shift.bow.abs() - 3).pow(2))
+}
+
+// Every marker has a place of its own, whichever are shown, so none moves in the course of a tale.
 const markers = place_markers()
 
-// Bows each thread until its marker has room. The shortest have the least leeway, so they go first.
+// Bends each thread until its marker has room. The shortest have the least leeway, and go first.
 fn place_markers() -> Map<Handover, (Int, Int)> {
-  var taken = [ring_spot(:you)] + Riddance.all.map(riddance => ring_spot(riddance.holder))
+  rests = [Holder.you] + Riddance.all.map(riddance => riddance.holder)
+  var taken = Holder.all.map(figure_area)
+    + Holder.all.filter(has_name).map(name_area)
+    + rests.map(holder => square(ring_spot(holder), ring_reach))
   var placed = Map<Handover, (Int, Int)>()
+  shifts = shifts_by_preference()
   for step in Handover.all.sorted_by(step => squared_distance(spot(step.from), spot(step.to))) {
-    bow = bows.first_where(bow => has_room(bowed(step, bow), taken))
-    marker = bowed(step, bow else panic("the map has room for every marker"))
+    shift = shifts.first_where(shift => has_room(shifted(step, shift), taken))
+    marker = shifted(step, shift else panic("the map has room for every marker"))
     placed[step] = marker
-    taken.push(marker)
+    taken.push(square(marker, cost_reach))
   }
 
   placed
 }
 
-fn bowed(step: Handover, bow: Int) -> (Int, Int) {
+fn shifted(step: Handover, shift: Shift) -> (Int, Int) {
   ((from_x, from_y), (to_x, to_y)) = (spot(step.from), spot(step.to))
+  (across, down) = (to_x - from_x, to_y - from_y)
   (
-    (from_x + to_x) / 2 + bow * (from_y - to_y) / 32,
-    (from_y + to_y) / 2 + bow * (to_x - from_x) / 32 - waist,
+    (from_x + to_x) / 2 + (shift.along * across - shift.bow * down) / 32,
+    (from_y + to_y) / 2 + (shift.along * down + shift.bow * across) / 32 - waist,
   )
 }
 
-fn has_room(point: (Int, Int), taken: [(Int, Int)]) -> Bool {
-  taken.all(other => squared_distance(point, other) >= elbow_room.pow(2))
+fn has_room(point: (Int, Int), taken: [Area]) -> Bool {
+  area = square(point, marker_reach)
+  is_on_map = area.left >= 0
+    and area.top >= 0
+    and area.right <= scenery.width
+    and area.bottom <= scenery.height
+  is_on_map and not taken.any(other => area.overlaps(other))
 }
 
 fn squared_distance(a: (Int, Int), b: (Int, Int)) -> Int { (a.0 - b.0).pow(2) + (a.1 - b.1).pow(2) }
@@ -155,7 +209,7 @@ view Inhabitant(holder: Holder) {
     if game.is_searching and holder != :you {
       <text class="query" y="-58">"?"</text>
     }
-    if holder != :chimney {
+    if has_name(holder) {
       <text class="name" y="15">{holder.title}</text>
     }
   </g>

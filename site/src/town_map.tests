@@ -56,14 +56,15 @@ test "the ways to and from the chimney both show their costs" {
 
 fn distance(a: (Int, Int), b: (Int, Int)) -> F64 { F64(a.0 - b.0).hypot(F64(a.1 - b.1)) }
 
-// A marker's point reaches 18 from its middle, the ring's halo 17, and a digit 6.
+// With its outline, a marker's point reaches 19 from its middle. The ring's halo reaches 17, and a
+// digit 7.
 test "every marker's cost can be read, whichever others show and wherever the ring rests" {
   rests = [Holder.you] + Riddance.all.map(riddance => riddance.holder)
   hidden = Handover.all.filter(step => {
     (x, y) = halfway(step)
-    not (6 <= x <= scenery.width - 6 and 6 <= y <= scenery.height - 6)
-      or Handover.all.any(other => other != step and distance((x, y), halfway(other)) < 24.0)
-      or rests.any(holder => distance((x, y), ring_spot(holder)) < 23.0)
+    not (19 <= x <= scenery.width - 19 and 19 <= y <= scenery.height - 19)
+      or Handover.all.any(other => other != step and distance((x, y), halfway(other)) < 26.0)
+      or rests.any(holder => distance((x, y), ring_spot(holder)) < 36.0)
   })
 
   expect hidden == []
@@ -74,6 +75,17 @@ test "every marker is on its own thread" {
     ((from_x, from_y), (to_x, to_y), (x, y)) = (spot(step.from), spot(step.to), bend(step))
     middle = ((from_x + 2 * x + to_x) / 4, (from_y + 2 * y + to_y) / 4 - waist)
     expect middle == halfway(step)
+  }
+}
+
+test "no thread is bent off the map" {
+  for step in Handover.all {
+    ((from_x, from_y), (to_x, to_y), (x, y)) = (spot(step.from), spot(step.to), bend(step))
+    for done in 0..=20 {
+      (first, second, third) = ((20 - done).pow(2), 2 * done * (20 - done), done.pow(2))
+      expect 0 < (first * from_x + second * x + third * to_x) / 400 < scenery.width
+      expect 0 < (first * from_y + second * y + third * to_y) / 400 - waist < scenery.height
+    }
   }
 }
 
