@@ -202,3 +202,24 @@ test "a marker is drawn at its own place and size, with a cost or a cross" {
     }
   }
 }
+
+const zoom_buttons = ".map button"
+
+test "on a phone, the zoom buttons are clear of the ring's first stop, and still zoom" {
+  tab = open_still(:engagement, [])
+  (width, height) = each((390, 800), (320, 640))
+  tab.resize(width, height)
+  attempt(tab, "Throw it off the pier")
+  expect tab.texts(css(".toll.seabed_to_mackerel")) == ["2"]
+  buttons = tab.bounding_boxes(css(zoom_buttons))
+  for part in [".inhabitant.mackerel", ".inhabitant.seabed", ".toll.seabed_to_mackerel"] {
+    box = tab.bounding_box(css(part))
+    expect not buttons.any(button => button.overlaps(box))
+  }
+
+  whole = tab.bounding_box(css(".map .ink")).width
+  for (label, scale) in [("Zoom in", 2.0), ("Zoom in", 4.0), ("Zoom out", 2.0), ("Show all", 1.0)] {
+    tab.click(label)
+    expect (tab.bounding_box(css(".map .ink")).width - scale * whole).abs() < 1.0
+  }
+}
