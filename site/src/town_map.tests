@@ -223,3 +223,26 @@ test "on a phone, the zoom buttons are clear of the ring's first stop, and still
     expect (tab.bounding_box(css(".map .ink")).width - scale * whole).abs() < 1.0
   }
 }
+
+// The map is at its narrowest at 320, and again at 960, where the choices move beside it. The
+// ring's glint reaches 27.
+test "at any width, the zoom buttons are full size, and cover nothing that a tale could show" {
+  tab = open_still(:engagement, [])
+  var crowded = List<Int>()
+  for width in [320, 360, 390, 480, 600, 768, 959, 960, 1024, 1100, 1280, 2560] {
+    tab.resize(width, 800)
+    sizes = tab.bounding_boxes(css(zoom_buttons))
+    expect sizes.size == 3 and sizes.all(box => box.width >= 32.0 and box.height >= 32.0)
+
+    parts = measure(tab, ".map .figure, .map .name")
+    is_crowded = measure(tab, zoom_buttons).any(button => {
+      parts.any(part => part.overlaps(button))
+        or Handover.all.any(step => distance_to(button, halfway(step)) < 19.0)
+        or Holder.all.any(holder => distance_to(button, ring_spot(holder)) < 27.0)
+    })
+
+    if is_crowded { crowded.push(width) }
+  }
+
+  expect crowded == []
+}
