@@ -1,8 +1,25 @@
-.map { align-self: start; border: var(--line); border-radius: var(--radius); overflow: hidden }
+.map {
+  container-type: inline-size;
+  align-self: start;
+  border: var(--line);
+  border-radius: var(--radius);
+  overflow: hidden;
+}
 
 .map:has(:global(.zoomable-frame:focus-visible)) {
   outline: 2px solid var(--red);
   outline-offset: 2px;
+}
+
+/* The buttons don't shrink with the town. Once its empty corner is too small, they go below it. */
+@container (width < 44rem) {
+  .map :global(.zoomable-buttons) {
+    position: static;
+    justify-content: end;
+    padding: 0.25rem;
+    border-top: var(--line);
+    background: var(--white);
+  }
 }
 
 .name {

@@ -224,12 +224,14 @@ test "on a phone, the zoom buttons are clear of the ring's first stop, and still
   }
 }
 
-// The map is at its narrowest at 320, and again at 960, where the choices move beside it. The
-// ring's glint reaches 27.
+// The map is narrowest at 320, and again at 960, where the choices move beside it. The buttons move
+// into its corner at 738 and 1184. The ring's glint reaches 27.
 test "at any width, the zoom buttons are full size, and cover nothing that a tale could show" {
   tab = open_still(:engagement, [])
   var crowded = List<Int>()
-  for width in [320, 360, 390, 480, 600, 768, 959, 960, 1024, 1100, 1280, 2560] {
+  for width in [
+    320, 360, 390, 480, 600, 737, 738, 768, 959, 960, 1024, 1100, 1183, 1184, 1280, 2560,
+  ] {
     tab.resize(width, 800)
     sizes = tab.bounding_boxes(css(zoom_buttons))
     expect sizes.size == 3 and sizes.all(box => box.width >= 32.0 and box.height >= 32.0)
