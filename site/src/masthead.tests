@@ -1,5 +1,5 @@
 import test_tabs { css, open_tab, wait }
-import ./playing { attempt, shut_out_the_sea }
+import ./playing { attempt, give_up, shut_out_the_sea }
 
 with test_tabs
 
@@ -45,4 +45,28 @@ test "an impossible best isn't shown, spoils nothing else in the save, and gives
   expect tab.texts(css(".ring-label small")) == before
   tab.reload()
   expect tab.texts(css(".ring-label small"))[0] == "Fate has 7 · best 5 ♥"
+}
+
+test "going on to the third ring keeps the first two wins, and their bests" {
+  set_time_limit(120s)
+  tab = open_tab("/")
+  shut_out_the_sea(tab)
+  attempt(tab, "Throw it off the pier")
+  tab.click("Next: Aunt Maud's ring")
+  for vow in ["Quit the quiz team", "Stop the mail", "Stop visiting Mother"] {
+    attempt(tab, "Sell it to a sailor")
+    give_up(tab, vow)
+  }
+
+  attempt(tab, "Sell it to a sailor")
+  tab.click("Next: The drowned king's ring")
+  tab.reload()
+  expect tab.count(css("main.ring-drowned")) == 1
+  expect tab.texts(css(".ring-label small"))
+    == ["Fate has 7 · best 5 ♥", "Fate has 9 · best 10 ♥", "Fate has 12 coins"]
+  for (ring, hearts) in [("engagement", 5), ("heirloom", 10)] {
+    tab.click(css(".ring-label.ring-{ring}"))
+    expect tab.texts(css(".verdict")) == ["You gave up {hearts} hearts. It can't be done for less."]
+    expect tab.count(css(".sacrifice")) == 3 and tab.count(css(".entry")) == 3
+  }
 }
