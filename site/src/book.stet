@@ -168,6 +168,13 @@ spec fn leaves_other_tales(was: Book, now: Book) -> Bool {
     })
 }
 
+// No ring's moves or best have changed, though another ring may be open.
+pub spec fn keeps_every_tale(was: Book, now: Book) -> Bool {
+  every ring: Ring {
+    now.moves_of(ring) == was.moves_of(ring) and now.bests.get(ring) == was.bests.get(ring)
+  }
+}
+
 // A save can only be told one way.
 pub proof fn moves_tell_one_tale(a: Tale, b: Tale, ring: Ring, moves: [Move]) {
   require is_tale_of(a, ring, moves) and is_tale_of(b, ring, moves)

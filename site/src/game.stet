@@ -2,7 +2,7 @@
 import storage
 import widgets/dialog
 import widgets/toasts
-import ./book { Book, Move }
+import ./book { Book, Move, keeps_every_tale }
 import ./habits { Habit }
 import ./handovers { Handover }
 import ./script
@@ -100,9 +100,16 @@ pub fn give_up(habit: Habit) {
   if play(:give_up(habit)) { toasts.show(script.farewell(habit)) }
 }
 
+// A handler's closure can't have a claim, so the whole of its change is made here.
+fn turn_to(edit book: Book, ring: Ring) {
+  claim book.ring == ring and keeps_every_tale(old book, book)
+
+  book.ring = ring
+}
+
 pub fn open_tale(ring: Ring) {
   finish_telling()
-  @saved.change(book => book.ring = ring)
+  @saved.change(book => turn_to(edit book, ring))
   Window.scroll_into_view("masthead")
 }
 

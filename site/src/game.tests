@@ -1,5 +1,5 @@
 import json
-import test_tabs { BrowserTab, css, wait }
+import test_tabs { BrowserTab, css, open_blank_tab, wait }
 import ./playing { open_saved }
 
 with test_tabs
@@ -107,4 +107,50 @@ test "a save is either shown, or reported and kept aside" {
     expect tab.count(css(".unreadable")) == 0 and tab.count(css("#story")) == 1
     expect is_readable or tab.stored(:local, "book.unread") == save
   }
+}
+
+// Every ring has moves and a best. The first two are won, and the third is being told again.
+fn full_book() -> Book {
+  var book = json.decode<Book>(`{"bests":[["drowned",20]]}`)
+  tales: List<(Ring, Riddance, List<Habit>)> = [
+    (:engagement, :off_pier, [:fish, :swim, :walks]),
+    (:heirloom, :to_sailor, [:quiz, :letters, :lunch]),
+    (:drowned, :at_gull, [:buns]),
+  ]
+  for (ring, riddance, vows) in tales {
+    book.ring = ring
+    for habit in vows {
+      book.play(:attempt(riddance))
+      book.play(:give_up(habit))
+    }
+
+    book.play(:attempt(riddance))
+  }
+
+  book
+}
+
+test "turning from any ring to any other changes nothing else in the save" {
+  set_time_limit(120s)
+  var book = full_book()
+  expect Ring.all.map(ring => book.best(ring)) == [5, 10, 20]
+  book.ring = Ring.all[each(0..3)]
+  tab = open_blank_tab()
+  tab.store(:local, "book", json.encode(book))
+  tab.visit("/")
+
+  // A move that another tab has made, unheard, has to be kept too.
+  if each(false, true) {
+    shown = book.ring
+    book.ring = :drowned
+    book.play(:attempt(:off_pier))
+    book.ring = shown
+    save_unheard(tab, book)
+  }
+
+  book.ring = Ring.all.filter(ring => ring != book.ring)[each(0..2)]
+  tab.click(css(".ring-label.ring-{book.ring.name}"))
+  expect stored_book(tab) == book
+  expect tab.count(css("main.ring-{book.ring.name}")) == 1
+  expect tab.count(css(".entry")) == book.tale().returns.size
 }
