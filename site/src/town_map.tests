@@ -203,6 +203,20 @@ test "a marker is drawn at its own place and size, with a cost or a cross" {
   }
 }
 
+// A marker's box reaches farthest on the side of its point.
+test "an open marker points the way that its handover runs" {
+  tab = open_still(:engagement, [:attempt(:off_pier)])
+  chain: List<Handover> = [
+    :seabed_to_mackerel, :mackerel_to_skipper, :skipper_to_fishmonger, :home_by_fish,
+  ]
+  for step in chain {
+    box = measure(tab, ".toll.{step.name}")[0]
+    ((from_x, from_y), (to_x, to_y), (x, y)) = (spot(step.from), spot(step.to), halfway(step))
+    lean = (box.y + box.height / 2.0 - F64(y)).atan2(box.x + box.width / 2.0 - F64(x))
+    expect (lean - F64(to_y - from_y).atan2(F64(to_x - from_x))).cos() > 0.99
+  }
+}
+
 const zoom_buttons = ".map button"
 
 test "on a phone, the zoom buttons are clear of the ring's first stop, and still zoom" {
