@@ -11,17 +11,16 @@ After a return, you may end any habit that fate has used. That costs hearts, and
 
 It's HTML and SVG, written in Stet, and needs Node 22.15 or later to build. Stet's pages are experimental, and this one has only been tried in Chromium.
 
-## Questions for the owner
+## Known limits
 
-The spec says nothing about saving.
-
-- **Should part of a damaged save be rescued?** One move that can't be read sets aside all three tales and their bests. The page could keep the rings that it can still read.
-- **Should a best be checked?** One that's been edited to anything from par to 35 is believed. To check it, saves would have to keep the winning moves, and today's bests have none.
-- **Should saves outlast a crash?** A browser that's killed can lose its last minute of moves. Stet's `:unsent` storage wouldn't, but today's saves would have to be moved there.
+- **A damaged save is set aside whole.** One move that can't be read gives a fresh book and a warning, in place of all three tales and their bests. If you play on or turn to another ring, the old text is kept in the browser's storage as `book.unread`.
+- **A saved best from par to 35 is trusted.** A player who edits one cheats only themselves.
+- **A browser that's killed can lose its last minute of moves.** Saves are in its ordinary local storage.
+- **A very long tale is slow,** since each move replays all of it.
 
 ## The rules, and what's proved
 
-These are proved for every tale, however long, as it's replayed from a save. The claims are in fate.stet, tale.stet, book.stet and telling.stet.
+These are proved for every tale, however long, as it's replayed from a save. The claims are in fate.stet, tale.stet, book.stet, telling.stet and game.stet.
 
 - **Fate takes the cheapest chain.** No chain of open handovers costs less than the one that brings the ring back. A handover is open if it needs no habit, or needs one that you have.
 - **A tie goes to the longer story.** If two chains are equally long too, fate looks at the handovers that they don't share, and passes over the chain with the one that's lowest in the table in handovers.stet. So from the vicar, the ring reaches Mother by Mrs. Pruitt and not by the stall, since `stall_to_mother` is the lowest of those four rows.
@@ -31,6 +30,7 @@ These are proved for every tale, however long, as it's replayed from a save. The
 - **Every return has a link that you can break.** When the ring comes back, its last handover needs a habit that you can then end.
 - **An ended habit never appears in a later return.** No handover of a later return depends on it, and no run of moves brings it back, rewrites a return or undoes a win. Starting over begins a new tale, with all of your habits.
 - **Every move counts.** A move goes in the book just when the rules allow it, and the tale that's read back follows all of its moves in order, skipping only forbidden ones. The same moves can only tell one tale. Playing or starting over leaves the other rings alone.
+- **Turning to a ring changes no tale and no best,** from any ring to any other. That's proved of `turn_to`, which makes the change to the book. That the tabs and "Next" do nothing else to the save is only tested.
 - **Only a winning move changes a best,** to the lower of its score and the earlier best. A saved best that's below the ring's par of 5, 10 or 17 counts as none.
 - **The coin on a choice** is the cost of the cheapest open chain that's made of handovers from your returns. There's no coin if there's no such chain.
 
@@ -50,14 +50,13 @@ One claim, in app.stet, is about the page: **no control starts a tale over until
 - That no caption or speech bubble speaks of a habit that its handover doesn't need. The tests look for a list of words for each habit, and for any new "you" or "your" in a panel of sheer chance. A paraphrase could get past both, so a checksum also fails at any rewording, until someone has read it.
 - Saving, including a damaged save, full storage and two tabs.
 - That a move or a fresh start only changes the tale that you were shown. If another tab has played on in it, or turned to another ring, yours is refused, and the page says so and catches up.
-- That no marker on the map hides another's cost, and nor does the ring at rest. A marker may cover a name.
+- That no marker on the map covers a name, a holder's figure or another marker's cost, or is hidden by the ring at rest. Each marker has one place in every tale, so the tests try all 78, against the names and figures as Chromium draws them with motion reduced. The names have room for a wider font than the one that's tested. Markers may cover scenery, and threads may cross anything.
+- That the zoom buttons cover no figure, name, marker or resting ring while the whole town is in view, at sixteen widths from 320 up. They're below a small map, and in the corner of a large one.
 - All else that the page shows and does: the strip, the map, the totals, the diary, and the mark on a coin that's too dear for the open ring.
 
-## What's checked at run time, or not at all
+## What's checked at run time
 
-- A save that can't be read gives a fresh book, and a warning. If you play on, its text is kept in the browser's storage as `book.unread`.
-- An index, a sum or a `require` that the compiler hasn't proved safe is checked as it runs.
-- A saved best from par to 35 is taken on trust, since the moves that won it are gone once you start over.
+An index, a sum or a `require` that the compiler hasn't proved safe is checked as it runs.
 
 ## The code
 
@@ -72,5 +71,7 @@ It's all in site/src.
 | app and the rest | The views, with their style sheets beside them |
 
 A save holds only the player's moves, so a change to the town's costs, or to the order of its handovers, retells saved tales. retelling.tests fails at such a change, so that it's only made on purpose.
+
+The markers are placed when the page is built, in town_map.stet, which has the room that each figure and name takes. If a drawing outgrows that and meets a marker, town_map.tests fails.
 
 The page uses Stet's look, tabs, dialog, toasts and zoomable. It leaves out tooltips, which covered the neighboring choices, and has a line of legend there instead.
