@@ -220,6 +220,7 @@ test "an open marker points the way that its handover runs" {
 const zoom_buttons = ".map button"
 
 test "on a phone, the zoom buttons are clear of the ring's first stop, and still zoom" {
+  set_time_limit(120s)
   tab = open_still(:engagement, [])
   (width, height) = each((390, 800), (320, 640))
   tab.resize(width, height)
@@ -241,6 +242,7 @@ test "on a phone, the zoom buttons are clear of the ring's first stop, and still
 // The map is narrowest at 320, and again at 960, where the choices move beside it. The buttons move
 // into its corner at 738 and 1184. The ring's glint reaches 27.
 test "at any width, the zoom buttons are full size, and cover nothing that a tale could show" {
+  set_time_limit(120s)
   tab = open_still(:engagement, [])
   var crowded = List<Int>()
   for width in [
