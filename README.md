@@ -2,7 +2,7 @@
 
 A comic puzzle about losing a ring in a seaside town. Throw it, sell it, bury it or give it away. Fate spends a few coins of coincidence on the cheapest chain of gulls, fish, cooks and neighbors that brings it home, and tells you how in a comic strip.
 
-After a return, you may end any habit that fate has used. That costs hearts, and some habits are replaced by others that fate can use too. You win when fate can't afford a way back, and are then shown all that you gave up. There are three rings, against which fate has 7, 9 and 12 coins for each return. They can be lost for 5, 10 and 17 hearts. Your tales are saved in the browser.
+After a return, you may end any habit that fate has used. That costs hearts, and some habits are replaced by others that fate can use too. You win when fate can't afford a way back, and are then shown all that you gave up. There are four rings, against which fate has 7, 9, 12 and 13 coins for each return. They can be lost for 5, 10, 17 and 12 hearts. Your tales are saved in the browser.
 
     stet run --watch    # serves it at http://127.0.0.1:8080
     stet test           # runs the tests, a few of them in Chromium
@@ -11,10 +11,26 @@ After a return, you may end any habit that fate has used. That costs hearts, and
 
 It's HTML and SVG, written in Stet, and needs Node 22.15 or later to build. Stet's pages are experimental, and this one has only been tried in Chromium.
 
+## The eternity ring
+
+Only the fourth tale has seasons. It begins in the spring of year 1, and so does starting over. An attempt happens wholly in one season, and each return moves the tale on to the next. Nothing else does. Each season takes three holders out of the story:
+
+| Season | Away |
+|-|-|
+| Spring | the crab, the magpie, Sailor Ivo |
+| Summer | Mother, the vicar, your chimney |
+| Autumn | little Tam, Biscuit, the hen |
+| Winter | the mackerel, the beach, the vegetable plots |
+
+- **A handover to or from one of them is asleep.** Fate, the coins on the choices and the plan that fate couldn't afford all do without it. On the map it keeps its thread and its cost, unless its habit has ended, which makes it a cross in every season.
+- **You can't leave the ring with one of them.** Such a move in a save is skipped, and takes no time. A habit that a return has used can be ended in any season.
+- **Each time winter turns to spring, you lose a heart,** which counts in the score and the best.
+- **The page stays in an attempt's season** until the telling ends or is skipped.
+
 ## Known limits
 
-- **A damaged save is set aside whole.** One move that can't be read gives a fresh book and a warning, in place of all three tales and their bests. If you play on or turn to another ring, the old text is kept in the browser's storage as `book.unread`.
-- **A saved best from par to 35 is trusted.** A player who edits one cheats only themselves.
+- **A damaged save is set aside whole.** One move that can't be read gives a fresh book and a warning, in place of all four tales and their bests. If you play on or turn to another ring, the old text is kept in the browser's storage as `book.unread`.
+- **A saved best from par to 35 is trusted,** and for the eternity ring any from 12 up. A player who edits one cheats only themselves.
 - **A browser that's killed can lose its last minute of moves.** Saves are in its ordinary local storage.
 - **A very long tale is slow,** since each move replays all of it.
 
