@@ -79,6 +79,7 @@ button.small:disabled { opacity: 0.5 }
 .ring-engagement { --gem: #d9f4ff }
 .ring-heirloom { --gem: #e0435f }
 .ring-drowned { --gem: #2fc79a }
+.ring-eternity { --gem: #a672f0 }
 .rain { stroke: #6d9fcb; stroke-dasharray: 5 6 }
 
 @media (prefers-reduced-motion: no-preference) {

@@ -4,6 +4,7 @@ import json { Json }
 import ./fate { fate_has_one_choice }
 import ./habits { Habit, is_kept, total_joy }
 import ./par { is_possible_score, par }
+import ./seasons { Date, is_away, is_next_season }
 import ./tale { Ring, Tale, can_come_back, open_handovers, was_used }
 import ./town { Riddance }
 
@@ -22,10 +23,11 @@ pub Book is Json
 
 pub fn Book.new() -> Book { Book {} }
 
-// Until you win, you may make any attempt, and end any habit of yours that a return has used.
+// Until you win, you may leave the ring with anyone who isn't away, and end any habit of yours that
+// a return has used.
 pub spec fn is_allowed(tale: Tale, move: Move) -> Bool {
   match move {
-    :attempt(_) => tale.victory is none
+    :attempt(riddance) => tale.victory is none and not is_away(riddance.holder, tale.season())
     :give_up(habit) =>
       tale.victory is none and is_kept(habit, tale.ended) and was_used(habit, tale.returns)
   }
@@ -45,7 +47,7 @@ pub spec fn leads_to(earlier: Tale, move: Move, later: Tale) -> Bool {
 
 // An attempt wins if the ring can't come back, and otherwise adds one return.
 spec fn is_outcome(earlier: Tale, riddance: Riddance, later: Tale) -> Bool {
-  if not can_come_back(earlier.ring, riddance, earlier.ended) {
+  if not can_come_back(earlier.ring, riddance, earlier.ended, earlier.season()) {
     return later.victory == riddance and later.returns == earlier.returns
   }
 
@@ -54,6 +56,14 @@ spec fn is_outcome(earlier: Tale, riddance: Riddance, later: Tale) -> Bool {
     and later.returns == earlier.returns + [latest]
     and latest.riddance == riddance
     and latest.sacrifices_before == earlier.ended.size
+}
+
+// A return moves the date on by one season, and any other move leaves it as it was.
+spec fn keeps_time(earlier: Tale, later: Tale) -> Bool {
+  if later.returns == earlier.returns { return later.date() == earlier.date() }
+  if later.returns.size != earlier.returns.size + 1 { return false }
+  was = earlier.date() else return later.date() is none
+  later.date() is some(now) and is_next_season(was, now)
 }
 
 // The tale is where all of these moves lead, in order, from a fresh start.
@@ -75,13 +85,14 @@ pub spec fn is_tale_of(tale: Tale, ring: Ring, moves: [Move]) -> Bool {
 fn make_move(edit tale: Tale, move: Move) -> Bool {
   claim result == is_allowed(old tale, move) and leads_to(old tale, move, tale)
   claim result or identical(tale, old tale)
+  claim keeps_time(old tale, tale)
 
   // No move brings back a habit, rewrites a return or undoes a win.
   claim (old tale.ended).is_prefix_of(tale.ended) and (old tale.returns).is_prefix_of(tale.returns)
   claim if old tale.victory is not none { not result }
 
   match move {
-    :attempt(riddance) if tale.victory is none => tale.attempt(riddance)
+    :attempt(riddance) if tale.can_attempt(riddance) => tale.attempt(riddance)
     :give_up(habit) if tale.can_give_up(habit) => tale.give_up(habit)
     else => return false
   }
@@ -131,6 +142,7 @@ pub fn Book.play(edit self, move: Move) {
 
   // The tale that's read back from the book has gone on by just that move.
   claim leads_to(old @tale(), move, @tale())
+  claim keeps_time(old @tale(), @tale())
 
   // Only the move that wins changes a best, and it keeps the better of the two scores.
   spec score = total_joy(old @tale().ended)
@@ -155,6 +167,8 @@ pub fn Book.play(edit self, move: Move) {
 
 pub fn Book.start_over(edit self) {
   claim @tale() == Tale(@ring)
+  claim @tale().date()
+    == (if @ring == :eternity { Date { season: :spring, year: 1 } } else { none })
   claim leaves_other_tales(old self, self) and @bests == old @bests
 
   @moves[@ring] = []
@@ -208,7 +222,7 @@ proof fn move_has_one_outcome(earlier: Tale, move: Move, a: Tale, b: Tale) {
       a.returns[at].chain,
       b.returns[at].chain,
       riddance.holder,
-      open_handovers(earlier.ended),
+      open_handovers(earlier.ended, earlier.season()),
     )
   }
 }

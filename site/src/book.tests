@@ -60,3 +60,11 @@ test "any game reads back as it was saved" (ring: Ring, moves: ShortGame) {
   for move in moves { book.play(move) }
   expect json.decode<Book>(json.encode(book)).tale() == replay(ring, moves)
 }
+
+test "a saved move that leaves the ring with someone who's away is skipped, and takes no time" {
+  ways: List<Riddance> = [:to_sailor, :off_pier, :to_vicar, :to_child]
+  tale = replay(:eternity, ways.map(way => Move.attempt(way)))
+  expect tale.returns.map(past => (past.riddance, past.date?.season))
+    == [(:off_pier, :spring), (:to_child, :summer)]
+  expect tale.date() == Date { season: :autumn, year: 1 }
+}

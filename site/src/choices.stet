@@ -33,7 +33,7 @@ view Choice(riddance: Riddance) {
     class="plain choice"
     aria-label={riddance.command()}
     aria-description={@known_cost.map(cost => "You know of a way back for {cost} coins.")}
-    disabled={game.is_telling or game.tale.victory is not none}
+    disabled={game.is_telling or not game.tale.can_attempt(riddance)}
     on.click={game.attempt(riddance)}
   >
     <svg class="ink" viewBox="-55 -108 110 112" aria-hidden="true">

@@ -52,7 +52,7 @@ view Sacrifice(habit: Habit) {
 }
 
 pub view NearMiss(riddance: Riddance) {
-  live plan = cheapest_chain(riddance.holder, open_handovers(game.tale.ended))
+  live plan = cheapest_chain(riddance.holder, open_handovers(game.tale.ended, game.tale.season()))
 
   if @plan is some(chain) {
     <details class="near-miss">

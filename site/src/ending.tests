@@ -108,7 +108,7 @@ test "a win that ends all sixteen habits shows each, in order, with its own hear
   }
 
   expect tab.texts(css(".verdict")) == ["You gave up 35 hearts. It can be done for 17."]
-  expect tab.texts(css(".ending button")) == ["Tell it again"]
+  expect tab.texts(css(".ending button")) == ["Tell it again", "Next: The eternity ring"]
   expect tab.count(css(".room.unlit")) == 12 and tab.is_visible("35 hearts given up")
 
   // Even the plan that fate couldn't afford does without them.

@@ -109,13 +109,14 @@ test "a save is either shown, or reported and kept aside" {
   }
 }
 
-// Every ring has moves and a best. The first two are won, and the third is being told again.
+// Every ring has moves and a best. The first two are won, and the others are being told again.
 fn full_book() -> Book {
-  var book = json.decode<Book>(`{"bests":[["drowned",20]]}`)
+  var book = json.decode<Book>(`{"bests":[["drowned",20],["eternity",14]]}`)
   tales: List<(Ring, Riddance, List<Habit>)> = [
     (:engagement, :off_pier, [:fish, :swim, :walks]),
     (:heirloom, :to_sailor, [:quiz, :letters, :lunch]),
     (:drowned, :at_gull, [:buns]),
+    (:eternity, :off_pier, [:fish]),
   ]
   for (ring, riddance, vows) in tales {
     book.ring = ring
@@ -133,8 +134,8 @@ fn full_book() -> Book {
 test "turning from any ring to any other changes nothing else in the save" {
   set_time_limit(120s)
   var book = full_book()
-  expect Ring.all.map(ring => book.best(ring)) == [5, 10, 20]
-  book.ring = Ring.all[each(0..3)]
+  expect Ring.all.map(ring => book.best(ring)) == [5, 10, 20, 14]
+  book.ring = Ring.all[each(0..4)]
   tab = open_blank_tab()
   tab.store(:local, "book", json.encode(book))
   tab.visit("/")
@@ -148,7 +149,7 @@ test "turning from any ring to any other changes nothing else in the save" {
     save_unheard(tab, book)
   }
 
-  book.ring = Ring.all.filter(ring => ring != book.ring)[each(0..2)]
+  book.ring = Ring.all.filter(ring => ring != book.ring)[each(0..3)]
   tab.click(css(".ring-label.ring-{book.ring.name}"))
   expect stored_book(tab) == book
   expect tab.count(css("main.ring-{book.ring.name}")) == 1

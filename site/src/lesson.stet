@@ -18,7 +18,7 @@ pub view Lesson(story: Story) {
       <Link habit={habit}/>
     }
     <div class="onward">
-      if @is_broken {
+      if @is_broken and game.tale.can_attempt(story.riddance) {
         <button class="small" on.click={game.attempt(story.riddance)}>
           "{story.riddance.verb.title} it again"
         </button>

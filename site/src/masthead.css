@@ -42,6 +42,6 @@
 .ring-label small { color: var(--faded); font-size: 0.75rem }
 
 @media (width < 40rem) {
-  .masthead :global([role=tab]) { flex-basis: 33% }
-  .ring-label { grid-template-columns: 1fr; justify-items: center; text-align: center }
+  .masthead :global([role=tablist]) { display: grid; flex: 1 1 100%; grid-template-columns: 1fr 1fr }
+  .masthead :global([role=tab]) { justify-content: start; padding-inline: 0.3rem }
 }

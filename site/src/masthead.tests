@@ -17,7 +17,7 @@ test "what beats the first ring isn't enough for the second, and the best win is
   tab.reload()
   expect tab.texts(css(".account")) == ["Fate spent 8 of 9: a chance of 1 in 256."]
   expect tab.texts(css(".ring-label small"))
-    == ["Fate has 7 · best 5 ♥", "Fate has 9 coins", "Fate has 12 coins"]
+    == ["Fate has 7 · best 5 ♥", "Fate has 9 coins", "Fate has 12 coins", "Fate has 13 coins"]
 }
 
 test "turning to another ring in the middle of a story leaves both tales whole" {
@@ -38,7 +38,12 @@ test "an impossible best isn't shown, spoils nothing else in the save, and gives
   bests = `"bests":[["engagement",-3],["heirloom",12],["drowned",999]]`
   tab.store(:local, "book", `{` + moves + "," + bests + `}`)
   tab.reload()
-  before: List<Text> = ["Fate has 7 coins", "Fate has 9 · best 12 ♥", "Fate has 12 coins"]
+  before: List<Text> = [
+    "Fate has 7 coins",
+    "Fate has 9 · best 12 ♥",
+    "Fate has 12 coins",
+    "Fate has 13 coins",
+  ]
   expect tab.texts(css(".ring-label small")) == before and tab.is_visible("1. Throw it at a gull")
   shut_out_the_sea(tab)
   tab.click("Throw it again")
@@ -63,10 +68,24 @@ test "going on to the third ring keeps the first two wins, and their bests" {
   tab.reload()
   expect tab.count(css("main.ring-drowned")) == 1
   expect tab.texts(css(".ring-label small"))
-    == ["Fate has 7 · best 5 ♥", "Fate has 9 · best 10 ♥", "Fate has 12 coins"]
+    == ["Fate has 7 · best 5 ♥", "Fate has 9 · best 10 ♥", "Fate has 12 coins", "Fate has 13 coins"]
   for (ring, hearts) in [("engagement", 5), ("heirloom", 10)] {
     tab.click(css(".ring-label.ring-{ring}"))
     expect tab.texts(css(".verdict")) == ["You gave up {hearts} hearts. It can't be done for less."]
     expect tab.count(css(".sacrifice")) == 3 and tab.count(css(".entry")) == 3
+  }
+}
+
+test "from 320 wide up, all four tabs can be read without scrolling sideways" {
+  set_time_limit(120s)
+  tab = open_tab("/")
+  bests = `[["engagement",35],["heirloom",35],["drowned",35],["eternity",35]]`
+  tab.store(:local, "book", `{"ring":"eternity","bests":` + bests + "}")
+  for width in [320, 390, 639, 640, 768, 960, 1280] {
+    tab.resize(width, 640)
+    expect not tab.overflows_horizontally(css("html"))
+    expect not tab.overflows_horizontally(css("[role=tablist]"))
+    labels = tab.bounding_boxes(css(".ring-label"))
+    expect labels.size == 4 and labels.all(box => box.x >= 0.0 and box.x + box.width <= F64(width))
   }
 }

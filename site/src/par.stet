@@ -9,6 +9,7 @@ pub table par(ring: Ring) -> Int {
   :engagement => 5
   :heirloom   => 10
   :drowned    => 17
+  :eternity   => 12
 }
 
 // No win costs less than par, or more than you have.

@@ -12,7 +12,7 @@ import ./town { Holder, Riddance }
 fn route(chain: [Handover]) -> Text { chain.map(step => step.from.name).join(" ") }
 
 fn route_from(start: Holder, ended: [Habit]) -> Text {
-  route(cheapest_chain(start, open_handovers(ended)) else panic("there is a way"))
+  route(cheapest_chain(start, open_handovers(ended, none)) else panic("there is a way"))
 }
 
 // Each of these ties with another chain in both cost and length.
@@ -54,7 +54,7 @@ test "a long tale that the first version saved is still told as it was" {
 fn checksum(rows: [Text]) -> u32 { crc.crc32(0, rows.join("\n")) }
 
 test "the tables that a tale is replayed by haven't changed" {
-  expect Ring.all.map(ring => ring.allowance) == [7, 9, 12]
+  expect Ring.all.map(ring => ring.allowance) == [7, 9, 12, 13]
   expect checksum(Riddance.all.map(way => "{way.name} {way.holder.name}")) == 1995105980
   expect checksum(Habit.all.map(it => "{it.name} {it.joy} {predecessor(it)?.name else ""}"))
     == 3923770014

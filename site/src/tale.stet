@@ -2,17 +2,24 @@
 import ./fate { cheapest_chain, cost_of, is_fates_choice, leads_home }
 import ./habits { Habit, is_kept }
 import ./handovers { Handover }
+import ./seasons { Date, Season, date_after, is_asleep, is_away }
 import ./town { Holder, Riddance }
 
 // `allowance` is how many coins of coincidence fate may spend on each return.
-pub table Ring | allowance: u8 | title: Str {
-  engagement   | 7             | "Gerald's ring"
-  heirloom     | 9             | "Aunt Maud's ring"
-  drowned      | 12            | "The drowned king's ring"
+pub table Ring | allowance: u8 | has_seasons: Bool | title: Str {
+  engagement   | 7             | false             | "Gerald's ring"
+  heirloom     | 9             | false             | "Aunt Maud's ring"
+  drowned      | 12            | false             | "The drowned king's ring"
+  eternity     | 13            | true              | "The eternity ring"
+}
+
+// The date in this ring's tale after so many returns, if it has seasons.
+pub fn Ring.date(self, return_count: Size) -> Date? {
+  if @has_seasons { date_after(return_count) } else { none }
 }
 
 // `sacrifices_before` is how many habits had been ended when the attempt was made.
-pub data Return { riddance: Riddance, chain: List<Handover>, sacrifices_before: Size }
+pub data Return { riddance: Riddance, chain: List<Handover>, sacrifices_before: Size, date: Date? }
 
 pub type Tale {
   pub readonly ring: Ring,
@@ -27,23 +34,35 @@ pub type Tale {
   claim every past in @returns {
     past.sacrifices_before <= @ended.size and avoids(past.chain, @ended[..past.sacrifices_before])
   }
+  // Each return has a season of its own, and nobody who's away in it has the ring.
+  claim every at, past in @returns { past.date == @ring.date(at) }
+  claim every past in @returns {
+    not is_away(past.riddance.holder, past.date?.season)
+      and (every step in past.chain { not is_away(step.to, past.date?.season) })
+  }
+  claim if @victory is some(riddance) {
+    not is_away(riddance.holder, @ring.date(@returns.size)?.season)
+  }
   // Every return took the best chain that was open at the time.
   claim every past in @returns {
     is_fates_choice(
       past.chain,
       past.riddance.holder,
-      open_handovers(@ended[..past.sacrifices_before]),
+      open_handovers(@ended[..past.sacrifices_before], past.date?.season),
     )
   }
   // A tale that has been won has no way back that fate can afford.
-  claim if @victory is some(riddance) { not can_come_back(@ring, riddance, @ended) }
+  claim if @victory is some(riddance) {
+    not can_come_back(@ring, riddance, @ended, @ring.date(@returns.size)?.season)
+  }
   // No habit is ended twice, and none before a return has used it.
   claim every at, habit in @ended { not @ended[..at].has(habit) }
   claim every habit in @ended { was_used(habit, @returns) }
 
-pub spec fn can_come_back(ring: Ring, riddance: Riddance, ended: [Habit]) -> Bool {
+pub spec fn can_come_back(ring: Ring, riddance: Riddance, ended: [Habit], season: Season?) -> Bool {
   any chain: List<Handover> {
-    leads_home(chain, riddance.holder, open_handovers(ended)) and cost_of(chain) <= ring.allowance
+    leads_home(chain, riddance.holder, open_handovers(ended, season))
+      and cost_of(chain) <= ring.allowance
   }
 }
 
@@ -59,22 +78,28 @@ spec fn avoids(chain: [Handover], habits: [Habit]) -> Bool {
   }
 }
 
+// Whether your habits allow the handover. It may still be asleep for a season.
 pub fn is_open(step: Handover, ended: [Habit]) -> Bool {
   is_kept(step.habit else return true, ended)
 }
 
-// The handovers that fate may use, once these habits have been ended.
-pub fn open_handovers(ended: [Habit]) -> List<Handover> {
-  claim every step: Handover { result.has(step) == is_open(step, ended) }
+// The handovers that fate may use in this season, once these habits have been ended.
+pub fn open_handovers(ended: [Habit], season: Season?) -> List<Handover> {
+  claim every step: Handover {
+    result.has(step) == (is_open(step, ended) and not is_asleep(step, season))
+  }
+
   claim avoids(result, ended)
 
   // Nothing that you give up can take sheer chance away from fate, or a habit that you still have.
   claim every step: Handover {
-    if step.habit is none { result.has(step) }
+    if step.habit is none { result.has(step) or is_asleep(step, season) }
   }
 
   claim every step: Handover {
-    if step.habit is some(habit) and is_kept(habit, ended) { result.has(step) }
+    if step.habit is some(habit) and is_kept(habit, ended) {
+      result.has(step) or is_asleep(step, season)
+    }
   }
 
   // Fate can't use a habit that you don't have, even one that you'd take up later.
@@ -82,15 +107,29 @@ pub fn open_handovers(ended: [Habit]) -> List<Handover> {
     if step.habit is some(habit) { is_kept(habit, ended) }
   }
 
-  Handover.all.filter(step => is_open(step, ended))
+  // Nobody who's away gives or takes the ring.
+  claim every step in result {
+    not is_away(step.from, season) and not is_away(step.to, season)
+  }
+
+  Handover.all.filter(step => is_open(step, ended) and not is_asleep(step, season))
 }
 
 pub fn Tale.new(ring: Ring) -> Tale { Tale { ring, ended: [], returns: [], victory: none } }
 
+// The date of the next attempt, or of the one that won.
+pub fn Tale.date(self) -> Date? { @ring.date(@returns.size) }
+
+pub fn Tale.season(self) -> Season? { @date()?.season }
+
+pub fn Tale.can_attempt(self, riddance: Riddance) -> Bool {
+  @victory is none and not is_away(riddance.holder, @season())
+}
+
 // Gets rid of the ring. Either fate brings it back, or the tale is won.
 pub fn Tale.attempt(edit self, riddance: Riddance) {
-  require @victory is none
-  spec open = open_handovers(old @ended)
+  require @can_attempt(riddance)
+  spec open = open_handovers(old @ended, old @season())
 
   // You win just when no chain fits the allowance.
   claim (@victory is none) == (any chain: List<Handover> {
@@ -105,6 +144,7 @@ pub fn Tale.attempt(edit self, riddance: Riddance) {
       and @returns == old @returns + [latest]
       and latest.riddance == riddance
       and latest.sacrifices_before == @ended.size
+      and latest.date == old @date()
       and leads_home(latest.chain, riddance.holder, open)
       and (every other: List<Handover> {
         if leads_home(other, riddance.holder, open) { cost_of(latest.chain) <= cost_of(other) }
@@ -118,10 +158,10 @@ pub fn Tale.attempt(edit self, riddance: Riddance) {
 
   claim @ended == old @ended and @ring == old @ring
 
-  if cheapest_chain(riddance.holder, open_handovers(@ended)) is some(chain)
+  if cheapest_chain(riddance.holder, open_handovers(@ended, @season())) is some(chain)
       and cost_of(chain) <= @ring.allowance {
     proof last_link_is_a_habit(chain, riddance, @ring)
-    @returns.push(Return { riddance, chain, sacrifices_before: @ended.size })
+    @returns.push(Return { riddance, chain, sacrifices_before: @ended.size, date: @date() })
   } else {
     @victory = riddance
   }
@@ -174,12 +214,14 @@ pub fn Tale.known_cost(self, riddance: Riddance) -> Int? {
     if @is_known_way(chain, riddance) { result is some(cost) and cost <= cost_of(chain) }
   }
 
-  known = open_handovers(@ended).filter(step => @has_seen(step))
+  claim if is_away(riddance.holder, @season()) { result is none }
+
+  known = open_handovers(@ended, @season()).filter(step => @has_seen(step))
   cost_of(try cheapest_chain(riddance.holder, known))
 }
 
 spec fn Tale.is_known_way(self, chain: [Handover], riddance: Riddance) -> Bool {
-  leads_home(chain, riddance.holder, open_handovers(@ended))
+  leads_home(chain, riddance.holder, open_handovers(@ended, @season()))
     and (every step in chain {
       any past in @returns { past.chain.has(step) }
     })

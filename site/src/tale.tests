@@ -50,3 +50,45 @@ test "whatever you try, giving up all that fate uses wins in the end" {
 
   expect not tale.ended.is_empty()
 }
+
+test "giving up all that fate uses wins through the seasons too, waiting while a way is shut" {
+  var tale = Tale(:eternity)
+  riddance = Riddance.all[each(0..12)]
+  while tale.victory is none {
+    tale.attempt(if tale.can_attempt(riddance) { riddance } else { :off_pier })
+    if tale.victory is none {
+      tale.give_up(latest_chain(tale).last()?.habit else panic("the last link can be broken"))
+    }
+  }
+
+  expect tale.ended.size == tale.returns.size
+}
+
+test "fate goes round whoever is away, and so does what you know" {
+  var tale = Tale(:eternity)
+  var told = List<(Text, Int, Int?)>()
+  for _ in 0..4 {
+    tale.attempt(:in_churchyard)
+    route = latest_chain(tale).map(step => step.to.name).join(" ")
+    told.push((route, cost_of(latest_chain(tale)), tale.known_cost(:in_churchyard)))
+  }
+
+  expect told == [
+    ("dog neighbor you", 6, 6),
+    ("magpie cat you", 5, 5),
+    ("magpie cat you", 5, 5),
+    ("magpie cat you", 5, 6),
+  ]
+}
+
+test "only the eternity ring has a date, or a way that can't be chosen" {
+  for ring in Ring.all {
+    tale = Tale(ring)
+    shut = Riddance.all.filter(riddance => not tale.can_attempt(riddance))
+    if ring == :eternity {
+      expect shut == [:to_sailor] and tale.date() == Date { season: :spring, year: 1 }
+    } else {
+      expect shut == [] and tale.date() is none
+    }
+  }
+}
