@@ -2,7 +2,7 @@
 // those, so no save can hold a return that fate wouldn't have made.
 import json { Json }
 import ./fate { fate_has_one_choice }
-import ./habits { Habit, is_kept, total_joy }
+import ./habits { Habit, is_kept }
 import ./par { is_possible_score, par }
 import ./seasons { Date, is_away, is_next_season }
 import ./tale { Ring, Tale, can_come_back, open_handovers, was_used }
@@ -87,6 +87,10 @@ fn make_move(edit tale: Tale, move: Move) -> Bool {
   claim result or identical(tale, old tale)
   claim keeps_time(old tale, tale)
 
+  // A year is lost just when winter turns to spring.
+  claim tale.years_lost() - (old tale).years_lost()
+    == (if (old tale).season() == :winter and tale.season() == :spring { 1 } else { 0 })
+
   // No move brings back a habit, rewrites a return or undoes a win.
   claim (old tale.ended).is_prefix_of(tale.ended) and (old tale.returns).is_prefix_of(tale.returns)
   claim if old tale.victory is not none { not result }
@@ -145,7 +149,7 @@ pub fn Book.play(edit self, move: Move) {
   claim keeps_time(old @tale(), @tale())
 
   // Only the move that wins changes a best, and it keeps the better of the two scores.
-  spec score = total_joy(old @tale().ended)
+  spec score = old @tale().hearts_lost()
   claim if old @tale().victory is none and @tale().victory is not none {
     @bests.get(@ring) == min(score, old @best(@ring) else score)
   } else {
@@ -157,7 +161,7 @@ pub fn Book.play(edit self, move: Move) {
 
   @moves.get_or_insert(@ring, []).push(move)
   if tale.victory is not none {
-    lost = total_joy(tale.ended)
+    lost = tale.hearts_lost()
     @bests[@ring] = min(lost, @best(@ring) else lost)
   }
 

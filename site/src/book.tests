@@ -37,6 +37,14 @@ test "a saved best only counts from par up to the 35 hearts that there are" {
   }
 }
 
+test "a saved best for the eternity ring counts from 12 up, with no limit" {
+  var book = Book {}
+  for hearts in [Int.min_value(), 0, 11, 12, 35, 36, Int.max_value()] {
+    book.bests[:eternity] = hearts
+    expect book.best(:eternity) == (if hearts < 12 { none } else { hearts })
+  }
+}
+
 test "each ring keeps its own tale" {
   var book = Book {}
   waste_tea(edit book)

@@ -32,6 +32,9 @@ footer button { font-family: var(--font-sans) }
 .sacrifice { margin: 0 }
 .sacrifice p { color: #d3d8e4; font-size: 1rem; font-style: italic; line-height: 1.2 }
 
+/* There can be any number of years. */
+.years :global(.hearts) { white-space: normal; overflow-wrap: anywhere }
+
 .portrait {
   flex: none;
   padding: 0.9rem 0.45rem;

@@ -1,9 +1,9 @@
 // The end of a tale: everything that was sacrificed, and how close fate came.
 import ./art/figures { Fate }
-import ./art/keepsakes { Keepsake }
+import ./art/keepsakes { Hourglass, Keepsake }
 import ./fate { cheapest_chain, cost_of }
 import ./game
-import ./habits { Habit, total_joy }
+import ./habits { Habit }
 import ./panels { Panels }
 import ./par { par }
 import ./script
@@ -12,7 +12,8 @@ import ./tokens { Hearts }
 import ./town { Riddance }
 
 pub view Ending() {
-  live lost = total_joy(game.tale.ended)
+  live lost = game.tale.hearts_lost()
+  live years = game.tale.years_lost()
   live least = par(game.tale.ring)
 
   <li class="ending">
@@ -20,12 +21,18 @@ pub view Ending() {
       <svg class="ink" viewBox="-66 -44 132 108" aria-hidden="true"><Fate is_beaten={true}/></svg>
       <div>
         <h3>"The ring does not come back."</h3>
-        <p>"You wait a year, to be sure. You're free. This is all that it took:"</p>
+        <p>
+          if not game.tale.ring.has_seasons { "You wait a year, to be sure. " }
+          "You're free. This is all that it took:"
+        </p>
       </div>
     </header>
     <ul class="sacrifices">
       for habit in game.tale.ended {
         <Sacrifice habit={habit}/>
+      }
+      if @years > 0 {
+        <LostYears count={@years}/>
       }
     </ul>
     <footer>
@@ -47,6 +54,16 @@ view Sacrifice(habit: Habit) {
     <div>
       <h4>"{habit.title} " <Hearts count={habit.joy}/></h4>
       <p>{script.farewell(habit)}</p>
+    </div>
+  </li>
+}
+
+view LostYears(count: Int) {
+  <li class="sacrifice years">
+    <div class="portrait"><Hourglass/></div>
+    <div>
+      <h4>"{count.with_noun("year", "years")} of your life " <Hearts count={count}/></h4>
+      <p>"The blossom came and went. You were watching the ring."</p>
     </div>
   </li>
 }

@@ -1,6 +1,6 @@
 import test_tabs { css, open_tab, wait }
 import ./book { Move }
-import ./playing { attempt, give_up, open_saved, shut_out_the_sea }
+import ./playing { attempt, biding_time, give_up, open_saved, shut_out_the_sea }
 
 with test_tabs
 
@@ -11,6 +11,8 @@ test "winning lists every sacrifice, and leaves the ring where it fell" {
   expect not tab.is_visible("The ring does not come back.")
   wait(2s)
   expect tab.is_visible("The ring does not come back.")
+  expect tab.texts(css(".ending header p"))
+    == ["You wait a year, to be sure. You're free. This is all that it took:"]
   expect tab.texts(css(".sacrifice h4"))
     == ["Fish on Fridays ♥♥", "The morning swim ♥♥", "Cliff walks ♥"]
   expect tab.texts(css(".verdict")) == ["You gave up 5 hearts. It can't be done for less."]
@@ -114,4 +116,55 @@ test "a win that ends all sixteen habits shows each, in order, with its own hear
   // Even the plan that fate couldn't afford does without them.
   tab.click("Read the plan that fate couldn't afford: 28 coins")
   expect tab.texts(css(".near-miss .cause")) == List.filled(5, "Sheer chance")
+}
+
+test "a year is among the sacrifices of the best win over the eternity ring" {
+  tab = open_saved(:eternity, biding_time)
+  attempt(tab, "Sell it at the rummage stall")
+  expect tab.texts(css(".ending header p")) == ["You're free. This is all that it took:"]
+  expect tab.texts(css(".sacrifice h4")) == [
+    "Sundays with Mother ♥♥♥♥♥",
+    "Bargain hunting ♥",
+    "Tea next door ♥♥♥",
+    "Singing in the choir ♥♥",
+    "1 year of your life ♥",
+  ]
+  expect tab.texts(css(".verdict")) == ["You gave up 12 hearts. It can't be done for less."]
+  expect tab.texts(css(".ending button")) == ["Tell it again"]
+
+  // With Tam at school, fate has no chain at any price.
+  expect tab.count(css(".near-miss")) == 0
+}
+
+test "sixteen throws off the pier cost more than all the habits there are" {
+  vows: List<Habit> = [
+    :fish, :swim, :buns, :cat, :walks, :quiz, :fire, :letters, :tea, :birds, :lunch, :eggs, :garden,
+    :bargains, :window,
+  ]
+  var moves = List<Move>()
+  for habit in vows { moves.extend([:attempt(:off_pier), :give_up(habit)]) }
+
+  tab = open_saved(:eternity, moves)
+  attempt(tab, "Throw it off the pier")
+  expect tab.count(css(".sacrifice")) == 16
+  expect tab.texts(css(".sacrifice.years h4")) == ["3 years of your life ♥♥♥"]
+  expect tab.texts(css(".verdict")) == ["You gave up 36 hearts. It can be done for 12."]
+  tab.click("Read the plan that fate couldn't afford: 16 coins")
+  for at, holder in ["seabed", "crab", "skipper", "pawnbroker", "magpie", "vicar", "you"] {
+    taker = css(".near-miss .panel:nth-child({at + 1}) .taker .figure")
+    expect tab.attribute(taker, "data-holder") == holder
+  }
+
+  tab.reload()
+  expect tab.texts(css(".ring-label small"))[3] == "Fate has 13 · best 36 ♥"
+}
+
+test "the hearts of forty lost years fit a phone" {
+  set_time_limit(120s)
+  idling = List.filled(39 * 4, Move.attempt(:to_skipper))
+  tab = open_saved(:eternity, idling + biding_time + [Move.attempt(:at_stall)])
+  tab.resize(320, 640)
+  expect tab.texts(css(".sacrifice.years h4")) == ["40 years of your life {"♥".repeat(40)}"]
+  expect not tab.overflows_horizontally(css("html"))
+  expect not tab.overflows_horizontally(css(".ending"))
 }

@@ -7,6 +7,7 @@
 }
 
 .roof p { font: italic 1.05rem var(--serif) }
+.roof small { color: inherit; font: italic 0.9rem var(--serif) }
 
 .rooms {
   display: grid;

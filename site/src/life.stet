@@ -1,11 +1,12 @@
 // The player's life, drawn as a house with a lit room for each habit.
 import ./art/keepsakes { Keepsake }
 import ./game
-import ./habits { Habit, is_kept, predecessor, successor, total_joy }
+import ./habits { Habit, is_kept, predecessor, successor }
 import ./tokens { Hearts }
 
 pub view Life() {
-  live lost = total_joy(game.tale.ended)
+  live lost = game.tale.hearts_lost()
+  live years = game.tale.years_lost()
 
   <section class="life" aria-labelledby="life-title">
     <header class="roof">
@@ -17,6 +18,9 @@ pub view Life() {
           "{@lost.with_noun("heart", "hearts")} given up"
         }
       </p>
+      if @years > 0 {
+        <small>"including {@years} for {@years.with_noun("year", "years")} gone by"</small>
+      }
     </header>
     <ul class="rooms" tabindex="-1">
       for habit in Habit.all if is_kept(habit, []) {

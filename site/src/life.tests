@@ -1,5 +1,6 @@
 import test_tabs { css, open_tab, wait }
-import ./playing { attempt, give_up }
+import ./book { Move }
+import ./playing { attempt, biding_time, give_up, open_saved }
 
 with test_tabs
 
@@ -51,4 +52,28 @@ test "a habit can't be ended while fate is at work, unless another tab does it" 
   expect first.is_disabled(css(".room .vow"))
   give_up(second, "Give up fish")
   expect first.is_visible("That way is shut.") and first.count(css(".panel")) == 3
+}
+
+test "a heart goes when winter turns to spring, once that return has been told" {
+  tab = open_saved(:eternity, List.filled(3, Move.attempt(:off_pier)))
+  tab.click("Throw it off the pier")
+  expect tab.texts(css(".roof p, .roof small")) == ["All the lights are on"]
+  tab.click("Skip ahead")
+  expect tab.texts(css(".roof p, .roof small"))
+    == ["1 heart given up", "including 1 for 1 year gone by"]
+}
+
+test "a sale that's a season too late comes back by Tam, and costs another year" {
+  tab = open_saved(:eternity, biding_time)
+  attempt(tab, "Give it to Skipper Nan")
+  attempt(tab, "Sell it at the rummage stall")
+  expect tab.texts(css(".route"))[0]
+    == "Back for 5 coins: the rummage stall → little Tam → Postie Winnie → me."
+  expect tab.texts(css(".roof p, .roof small"))
+    == ["13 hearts given up", "including 2 for 2 years gone by"]
+}
+
+test "no heart goes with time in a tale that has no seasons" {
+  tab = open_saved(:drowned, List.filled(5, Move.attempt(:off_pier)))
+  expect tab.texts(css(".roof p, .roof small")) == ["All the lights are on"]
 }

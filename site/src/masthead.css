@@ -39,7 +39,7 @@
 
 .ring-label .ink { grid-row: span 2; width: 1.8rem; height: auto; border-radius: 50% }
 .ring-label b { font: 700 0.98rem/1.1 var(--serif) }
-.ring-label small { color: var(--faded); font-size: 0.75rem }
+.ring-label small { color: var(--faded); font-size: 0.75rem; overflow-wrap: anywhere }
 
 @media (width < 40rem) {
   .masthead :global([role=tablist]) { display: grid; flex: 1 1 100%; grid-template-columns: 1fr 1fr }

@@ -79,7 +79,7 @@ test "going on to the third ring keeps the first two wins, and their bests" {
 test "from 320 wide up, all four tabs can be read without scrolling sideways" {
   set_time_limit(120s)
   tab = open_tab("/")
-  bests = `[["engagement",35],["heirloom",35],["drowned",35],["eternity",35]]`
+  bests = `[["engagement",35],["heirloom",35],["drowned",35],["eternity",9223372036854775807]]`
   tab.store(:local, "book", `{"ring":"eternity","bests":` + bests + "}")
   for width in [320, 390, 639, 640, 768, 960, 1280] {
     tab.resize(width, 640)

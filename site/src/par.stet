@@ -12,5 +12,7 @@ pub table par(ring: Ring) -> Int {
   :eternity   => 12
 }
 
-// No win costs less than par, or more than you have.
-pub fn is_possible_score(ring: Ring, hearts: Int) -> Bool { par(ring) <= hearts <= all_joy }
+// No win costs less than par, or more than you have. But there's no end to the years you can lose.
+pub fn is_possible_score(ring: Ring, hearts: Int) -> Bool {
+  hearts >= par(ring) and (ring.has_seasons or hearts <= all_joy)
+}

@@ -23,6 +23,13 @@ pub fn attempt(tab: BrowserTab, command: Str) {
 
 pub fn give_up(tab: BrowserTab, vow: Str) { tab.click(css(".lesson button", text: vow)) }
 
+// Every move of the cheapest win over the eternity ring, except for the last sale at the stall.
+pub const biding_time: List<Move> = [
+  :attempt(:at_stall), :give_up(:lunch), :attempt(:to_skipper), :attempt(:at_stall),
+  :give_up(:bargains), :attempt(:to_vicar), :give_up(:tea), :attempt(:to_vicar), :give_up(:choir),
+  :attempt(:to_skipper),
+]
+
 // Makes every move of the cheapest win over the first ring, except for the last throw.
 pub fn shut_out_the_sea(tab: BrowserTab) {
   for vow in ["Give up fish", "Give up swimming", "Give up walking"] {

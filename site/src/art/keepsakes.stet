@@ -85,3 +85,12 @@ pub view Keepsake(habit: Habit) {
     }
   </svg>
 }
+
+// The emblem of the years that go by.
+pub view Hourglass() {
+  <svg class="ink keepsake" viewBox="-32 -32 64 64" aria-hidden="true">
+    <path d="M-15-23h30Q15-6 3 0 15 6 15 23h-30Q-15 6-3 0-15-6-15-23Z" fill={sky}/>
+    <path d="M-10-11h20L0-1ZM-13 22Q0 2 13 22Z" fill={gold} stroke="none"/>
+    <path d="M-20-29h40v6h-40ZM-20 23h40v6h-40Z" fill={wood}/>
+  </svg>
+}
