@@ -37,6 +37,21 @@ h3 {
 .choice:disabled { box-shadow: none; opacity: 0.5 }
 .choice svg { width: 2.9rem; height: auto; stroke-width: 2.8 }
 
+/* Only the figure fades, so that the reason can be read. */
+.away:disabled { border-style: dashed; background: none; color: var(--faded); opacity: 1 }
+.away svg { filter: grayscale(1); opacity: 0.3 }
+
+.reason {
+  position: absolute;
+  top: 0.5rem;
+  max-width: 94%;
+  padding: 0.15rem 0.3rem;
+  border-radius: 3px;
+  background: var(--ink);
+  color: var(--white);
+  font: italic 700 0.82rem/1.05 var(--serif);
+}
+
 .known {
   position: absolute;
   top: 0.2rem;

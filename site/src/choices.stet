@@ -1,6 +1,7 @@
 // The twelve ways to get rid of the ring.
 import ./art/figures { Figure }
 import ./game
+import ./seasons { absence_of }
 import ./town { Riddance, Verb }
 
 pub view Choices() {
@@ -28,11 +29,18 @@ pub view Choices() {
 
 view Choice(riddance: Riddance) {
   live known_cost = game.tale.known_cost(riddance)
+  live absence = absence_of(riddance.holder, game.tale.season())
+  live description = if @absence is some(away) {
+    "Away this {away.season.name}: {away.holder.title} ({away.reason})."
+  } else {
+    @known_cost.map(cost => "You know of a way back for {cost} coins.")
+  }
 
   <button
     class="plain choice"
+    class.away={@absence is not none}
     aria-label={riddance.command()}
-    aria-description={@known_cost.map(cost => "You know of a way back for {cost} coins.")}
+    aria-description={@description}
     disabled={game.is_telling or not game.tale.can_attempt(riddance)}
     on.click={game.attempt(riddance)}
   >
@@ -40,6 +48,9 @@ view Choice(riddance: Riddance) {
       <Figure holder={riddance.holder}/>
     </svg>
     <span>{riddance.title}</span>
+    if @absence is some(away) {
+      <span class="reason">{away.reason}</span>
+    }
     if @known_cost is some(cost) {
       <span class="known" class.too-dear={cost > game.tale.ring.allowance}>"{cost}"</span>
     }

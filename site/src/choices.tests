@@ -1,5 +1,6 @@
 import test_tabs { BrowserTab, css }
-import ./playing { open_saved }
+import ./book { Move }
+import ./playing { attempt, give_up, open_saved }
 
 with test_tabs
 
@@ -47,4 +48,51 @@ test "against the third ring, a way for 12 fits and one for 13 is too dear" {
   ])
   expect coins(tab)
     == ["to a sailor 13 too dear", "at the rummage stall 10", "to little Tam 12", "to the vicar 4"]
+}
+
+// Each choice that can't be made, with the reason that it gives.
+fn shut_ways(tab: BrowserTab) -> List<Text> {
+  Riddance.all.filter_map(riddance => {
+    choice = ".choice[aria-label='{riddance.command()}']"
+    if not tab.is_disabled(css(choice)) { return none }
+    "{riddance.title}: {tab.texts(css("{choice} .reason")).join("")}"
+  })
+}
+
+test "each season shuts the ways to those who are away, and says why" {
+  ways: List<List<Text>> = [
+    ["to a sailor: at sea"],
+    ["to the vicar: on retreat"],
+    ["to little Tam: at school"],
+    ["on the beach: under the storm tides", "in the vegetable plots: frozen"],
+  ]
+  tab = open_saved(:eternity, [])
+  expect tab.attribute("Sell it to a sailor", "aria-description")
+    == "Away this spring: Sailor Ivo (at sea)."
+  for shut in ways + [ways[0]] {
+    expect shut_ways(tab) == shut and tab.count(css(".reason")) == shut.size
+    attempt(tab, "Give it to Skipper Nan")
+  }
+}
+
+test "a way that's shut for the season has no coin, and isn't offered again" {
+  tab = open_saved(:eternity, [])
+  attempt(tab, "Give it to the vicar")
+  expect tab.texts(css(".account")) == ["Fate spent 3 of 13: a chance of 1 in 8."]
+  expect coins(tab) == []
+  give_up(tab, "Stop going to tea")
+  expect shut_ways(tab) == ["to the vicar: on retreat"]
+  expect tab.is_visible("That way is shut.") and not tab.is_visible("Give it again")
+
+  attempt(tab, "Give it to Skipper Nan")
+  give_up(tab, "Give up fish")
+  expect tab.is_visible("Give it again")
+}
+
+test "a coin leaves out the handovers that are asleep" {
+  tab = open_saved(:eternity, List.filled(3, Move.attempt(:off_pier)))
+  expect coins(tab) == ["to Skipper Nan 3"]
+  attempt(tab, "Throw it off the pier")
+  expect tab.texts(css(".route"))[0] == "Back for 7 coins: the seabed → the crab → me."
+  expect coins(tab) == ["off the pier 7", "to Skipper Nan 3"]
 }

@@ -27,5 +27,6 @@ ol { max-height: 32rem; margin: 0; padding: 0; overflow-y: auto; list-style: non
 
 .entry button { color: var(--ink); font: 700 1.05rem var(--serif); text-align: left }
 .blank, .resolution { font-style: italic }
+.date { color: var(--faded); font-style: italic }
 .resolution { color: var(--red) }
 .rereading { width: min(68rem, 94vw); max-width: none; background: var(--paper); color: var(--ink) }

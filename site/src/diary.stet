@@ -3,6 +3,7 @@ import widgets/dialog
 import ./fate { cost_of }
 import ./game
 import ./panels { Panels }
+import ./strip { Heading }
 import ./telling { Story }
 
 pub view Diary() {
@@ -20,7 +21,12 @@ pub view Diary() {
     }
     <ol>
       for at, past in reverse game.tale.returns key at {
-        story = Story { number: at + 1, riddance: past.riddance, chain: past.chain }
+        story = Story {
+          number: at + 1,
+          riddance: past.riddance,
+          chain: past.chain,
+          date: past.date,
+        }
         <Entry story={story} on.open={@rereading = story}/>
       }
     </ol>
@@ -33,6 +39,9 @@ pub view Diary() {
 view Entry(story: Story, on.open) {
   <li class="entry">
     <button class="link" on.click={on.open()}>"{story.number}. {story.riddance.command()}"</button>
+    if story.date is some(date) {
+      <p class="date">{date.title()}</p>
+    }
     <p class="route">
       "Back for {cost_of(story.chain)} coins: {story.chain.map(step => step.from.title).join(" → ")} → me."
     </p>
@@ -45,7 +54,7 @@ view Entry(story: Story, on.open) {
 view Rereading(story: Story, on.close) {
   <dialog.Dialog class="rereading" aria-label="An earlier return" on.close={on.close()}>
     <header>
-      <h2>"Attempt {story.number}: {story.riddance.command()}"</h2>
+      <h2><Heading story={story}/></h2>
       <button class="small" on.click={on.close()}>"Close"</button>
     </header>
     <Panels riddance={story.riddance} chain={story.chain}></Panels>

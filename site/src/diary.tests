@@ -1,5 +1,5 @@
 import test_tabs { css, open_tab, wait }
-import ./playing { attempt, give_up }
+import ./playing { attempt, biding_time, give_up, open_saved }
 
 with test_tabs
 
@@ -53,4 +53,40 @@ test "a yes doesn't erase moves that were made after the question was asked" {
   give_up(second, "Give up fish")
   first.click("Yes, start over")
   expect second.texts(css(".resolution")) == ["Resolved: Give up fish."]
+}
+
+test "the strip, each entry and a strip that's read again have their own attempt's date" {
+  tab = open_saved(:eternity, biding_time)
+  expect tab.texts(css("#story h2")) == ["Attempt 6: Give it to Skipper Nan Summer, year 2"]
+  attempt(tab, "Sell it at the rummage stall")
+  expect tab.texts(css("#story h2")) == ["Attempt 7: Sell it at the rummage stall Autumn, year 2"]
+  expect tab.texts(css(".entry .date, .route")).reversed() == [
+    "Back for 4 coins: the rummage stall → Mother → me.",
+    "Spring, year 1",
+    "Back for 3 coins: Skipper Nan → Mr. Pike → me.",
+    "Summer, year 1",
+    "Back for 5 coins: the rummage stall → me.",
+    "Autumn, year 1",
+    "Back for 3 coins: the vicar → Mrs. Pruitt → me.",
+    "Winter, year 1",
+    "Back for 4 coins: the vicar → me.",
+    "Spring, year 2",
+    "Back for 3 coins: Skipper Nan → Mr. Pike → me.",
+    "Summer, year 2",
+  ]
+  tab.click("4. Give it to the vicar")
+  expect tab.texts(css("dialog h2")) == ["Attempt 4: Give it to the vicar Winter, year 1"]
+}
+
+test "saved moves that a season forbids are left out of the diary, and play goes on after them" {
+  tab = open_tab("/")
+  ways = ["to_sailor", "off_pier", "to_vicar", "to_child"].map(way => `{"attempt":"` + way + `"}`)
+  tab.store(:local, "book", `{"ring":"eternity","moves":[["eternity",[` + ways.join(",") + "]]]}")
+  tab.reload()
+  expect tab.texts(css(".entry button")) == ["2. Give it to little Tam", "1. Throw it off the pier"]
+  expect tab.texts(css(".entry .date")) == ["Summer, year 1", "Spring, year 1"]
+  expect tab.texts(css(".route")).map(route => copy route.cut(':').0)
+    == ["Back for 4 coins", "Back for 7 coins"]
+  attempt(tab, "Give it to the vicar")
+  expect tab.texts(css("#story h2")) == ["Attempt 3: Give it to the vicar Autumn, year 1"]
 }

@@ -9,6 +9,7 @@ header {
 }
 
 h2 { margin-right: auto }
+.date { color: var(--red); font: italic 700 1.1rem var(--serif); white-space: nowrap }
 
 /* On a phone the strip grows downward, so room is kept on the screen for the panels to come. */
 @media (width < 50rem) {

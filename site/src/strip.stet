@@ -10,7 +10,7 @@ import ./tokens { Coins }
 pub view Strip(story: Story) {
   <section id="story" class.telling={game.is_telling} aria-labelledby="story-title">
     <header>
-      <h2 id="story-title" tabindex="-1">"Attempt {story.number}: {story.riddance.command()}"</h2>
+      <h2 id="story-title" tabindex="-1"><Heading story={story}/></h2>
       <Account spent={cost_of(story.chain)}/>
       if game.is_telling {
         <button class="small" on.click={game.skip_ahead()}>"Skip ahead"</button>
@@ -27,6 +27,14 @@ pub view Strip(story: Story) {
       <NearMiss riddance={riddance}/>
     }
   </section>
+}
+
+pub view Heading(story: Story) {
+  "Attempt {story.number}: {story.riddance.command()}"
+  if story.date is some(date) {
+    " "
+    <small class="date">{date.title()}</small>
+  }
 }
 
 view Account(spent: Int) {

@@ -1,10 +1,11 @@
 // What the page shows of a tale's latest attempt, while it's told a handover at a time.
 import ./handovers { Handover }
+import ./seasons { Date, is_away }
 import ./tale { Tale, holder_after }
 import ./town { Holder, Riddance }
 
 // An attempt, as far as it has been told. The winning one has no chain.
-pub data Story { number: Int, riddance: Riddance, chain: List<Handover> }
+pub data Story { number: Int, riddance: Riddance, chain: List<Handover>, date: Date? }
 
 // `steps` is how many handovers have been told, or none if they all have.
 pub fn story_so_far(whole: Tale, steps: Size?) -> Story? {
@@ -21,14 +22,17 @@ pub fn story_so_far(whole: Tale, steps: Size?) -> Story? {
       and story.chain == latest.chain[..min(steps else latest.chain.size, latest.chain.size)]
   }
 
+  // A story keeps the date of its own attempt, though a return has moved the tale on.
+  claim if result is some(story) { story.date == whole.ring.date(story.number - 1) }
+
   if whole.victory is some(riddance) {
-    return Story { number: whole.returns.size + 1, riddance, chain: [] }
+    return Story { number: whole.returns.size + 1, riddance, chain: [], date: whole.date() }
   }
 
   latest = try whole.returns.last()
   var chain = latest.chain
   if steps is some(count) { chain.truncate(count) }
-  Story { number: whole.returns.size, riddance: latest.riddance, chain }
+  Story { number: whole.returns.size, riddance: latest.riddance, chain, date: latest.date }
 }
 
 pub fn holder_in(told: Story?) -> Holder {
@@ -38,6 +42,13 @@ pub fn holder_in(told: Story?) -> Holder {
 // The ring is where a win left it, or with whoever hands it on next, or else with you.
 pub proof fn ring_is_where_the_tale_has_it(whole: Tale, steps: Size?) {
   claim holder_in(story_so_far(whole, steps)) == holder_at(whole, steps)
+}
+
+// However much of an attempt has been told, the ring isn't with anyone who's away in its season.
+pub proof fn nobody_away_has_the_ring(whole: Tale, steps: Size?) {
+  claim if story_so_far(whole, steps) is some(story) {
+    not is_away(holder_in(story), story.date?.season)
+  }
 }
 
 spec fn holder_at(whole: Tale, steps: Size?) -> Holder {
