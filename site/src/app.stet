@@ -1,6 +1,7 @@
 import widgets/dialog
 import widgets/tabs
 import widgets/toasts
+import ./almanac { Almanac }
 import ./book { Book }
 import ./choices { Choices }
 import ./diary { Diary }
@@ -25,6 +26,9 @@ view Page() {
     <tabs.Panel id="rings" class="tale">
       <div class="spread">
         <TownMap/>
+        if game.tale.date() is some(today) {
+          <Almanac today={today}/>
+        }
         <Choices/>
       </div>
       if game.story is some(story) {

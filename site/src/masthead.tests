@@ -12,6 +12,7 @@ test "what beats the first ring isn't enough for the second, and the best win is
   tab.click("Next: Aunt Maud's ring")
   expect tab.has_text(css(".prologue"), "fate has 9 coins")
   expect tab.has_text(css(".prologue"), "for 10 hearts?")
+  expect not tab.has_text(css(".prologue"), "season")
   shut_out_the_sea(tab)
   attempt(tab, "Throw it again")
   tab.reload()
@@ -88,4 +89,45 @@ test "from 320 wide up, all four tabs can be read without scrolling sideways" {
     labels = tab.bounding_boxes(css(".ring-label"))
     expect labels.size == 4 and labels.all(box => box.x >= 0.0 and box.x + box.width <= F64(width))
   }
+}
+
+// A tale as the page with three rings saved it: one way, tried again after each vow.
+fn saved_tale(ring: Str, way: Str, vows: Str) -> Text {
+  try_it = `{"attempt":"` + way + `"}`
+  var text = `["` + ring + `",[`
+  for vow in vows.words() { text += try_it + `,{"give_up":"` + vow + `"},` }
+
+  text + try_it + "]]"
+}
+
+test "a save with three rings opens as it was, with no seasons, and leads on to the fourth" {
+  tales = [
+    saved_tale("engagement", "off_pier", "fish swim walks"),
+    saved_tale("heirloom", "to_sailor", "quiz letters lunch"),
+    saved_tale("drowned", "in_plots", "quiz garden tea buns fire letters choir"),
+  ]
+  bests = `[["engagement",5],["heirloom",10],["drowned",17]]`
+  tab = open_tab("/")
+  tab.store(
+    :local,
+    "book",
+    `{"ring":"drowned","moves":[` + tales.join(",") + `],"bests":` + bests + "}",
+  )
+  tab.reload()
+  expect tab.count(css("main.ring-drowned")) == 1
+  for (ring, hearts, vows) in [("engagement", 5, 3), ("heirloom", 10, 3), ("drowned", 17, 7)] {
+    tab.click(css(".ring-label.ring-{ring}"))
+    expect tab.texts(css(".verdict")) == ["You gave up {hearts} hearts. It can't be done for less."]
+    expect tab.count(css(".sacrifice")) == vows and tab.count(css(".entry")) == vows
+    expect tab.count(css(".almanac, .date, .away, .asleep")) == 0
+  }
+
+  tab.click("Next: The eternity ring")
+  expect tab.texts(css(".almanac [aria-current] h3")) == ["Spring, year 1"]
+  expect tab.texts(css(".ring-label small")) == [
+    "Fate has 7 · best 5 ♥",
+    "Fate has 9 · best 10 ♥",
+    "Fate has 12 · best 17 ♥",
+    "Fate has 13 coins",
+  ]
 }

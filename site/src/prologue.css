@@ -6,6 +6,9 @@
   padding: 0;
 }
 
+/* Four steps go two by two. */
+.prologue:has(.seasons) { grid-template-columns: repeat(auto-fit, minmax(min(27rem, 100%), 1fr)) }
+
 li {
   display: grid;
   grid-template: auto 1fr / 4.5rem 1fr;

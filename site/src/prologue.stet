@@ -1,6 +1,6 @@
 // How to play. This stands in for the comic strip until the first attempt.
 import ./art/figures { Fate, Jewel }
-import ./art/keepsakes { Keepsake }
+import ./art/keepsakes { Hourglass, Keepsake }
 import ./par { par }
 import ./tale { Ring }
 
@@ -27,5 +27,17 @@ pub view Prologue(ring: Ring) {
         "afford any way back. Can you do it for {par(ring)} hearts?"
       </p>
     </li>
+    if ring.has_seasons {
+      <li class="seasons">
+        <Hourglass/>
+        <h2>"You choose your moment."</h2>
+        <p>
+          "Each return moves the town on a season, and giving something up takes no time. The "
+          "almanac says who's away. You can't leave the ring with them, and any handover to or "
+          "from them is asleep, so fate can't use it. Each time winter turns to spring, you lose a "
+          "heart."
+        </p>
+      </li>
+    }
   </ol>
 }

@@ -187,5 +187,5 @@ pub table premise(ring: Ring) -> Str {
   :engagement => "Gerald has gone. His ring hasn't. Lose it, and keep what you can of your life."
   :heirloom   => "Aunt Maud's will says that it's to stay in the family. She meant it."
   :drowned    => "It was warm when you found it in the rock pool. At high tide, it hums."
-  :eternity   => "It's engraved \"Forever\", and it's in no hurry. The town has its seasons, so choose your moment."
+  :eternity   => "It's engraved \"Forever\", and it can wait. So choose your moment."
 }
