@@ -5,7 +5,8 @@ import ./art/paint
 import ./art/scenery { Scenery }
 import ./game
 import ./handovers { Handover }
-import ./tale { is_open }
+import ./seasons { is_asleep, is_away }
+import ./tale { Tale, is_open }
 import ./town { Holder, Riddance }
 
 // Threads are tied on this far above a holder's feet.
@@ -165,6 +166,11 @@ fn bend(step: Handover) -> (Int, Int) {
   (2 * x - (from_x + to_x) / 2, 2 * (y + waist) - (from_y + to_y) / 2)
 }
 
+// A handover whose habit has ended is shown as broken, whoever is away.
+fn is_shown_asleep(step: Handover, tale: Tale) -> Bool {
+  is_open(step, tale.ended) and is_asleep(step, tale.season())
+}
+
 view Thread(step: Handover) {
   ((from_x, from_y), (to_x, to_y), (x, y)) = (spot(step.from), spot(step.to), bend(step))
 
@@ -172,17 +178,25 @@ view Thread(step: Handover) {
     class="thread"
     class.taken={game.story is some(story) and story.chain.has(step)}
     class.broken={not is_open(step, game.tale.ended)}
+    class.asleep={is_shown_asleep(step, game.tale)}
     d="M{from_x} {from_y - waist}Q{x} {y - waist} {to_x} {to_y - waist}"
   />
 }
 
 // The marker halfway along a thread, which has its cost and points the way that it runs.
 view Toll(step: Handover) {
+  live is_sleeping = is_shown_asleep(step, game.tale)
+
   ((from_x, from_y), (to_x, to_y), (x, y)) = (spot(step.from), spot(step.to), halfway(step))
   heading = F64(to_y - from_y).atan2(F64(to_x - from_x))
 
-  <g class="toll {step.name}" transform="translate({x} {y})">
-    if is_open(step, game.tale.ended) {
+  <g class="toll {step.name}" class.asleep={@is_sleeping} transform="translate({x} {y})">
+    if @is_sleeping {
+      <path d="M18 0 9 5V-5Z" fill={paint.navy} style.rotate="{heading}rad"/>
+      <rect x="-11.5" y="-10" width="23" height="20" rx="2" fill={paint.navy}/>
+      <path class="snore" d="M3-6h5l-5 6h5" stroke={paint.white}/>
+      <text x="-4" y="5">"{step.cost}"</text>
+    } else if is_open(step, game.tale.ended) {
       <path d="M18 0 6 9A11 11 0 1 1 6-9Z" fill={paint.gold} style.rotate="{heading}rad"/>
       <text y="5">"{step.cost}"</text>
     } else {
@@ -200,17 +214,32 @@ view Traveler(holder: Holder) {
 }
 
 view Inhabitant(holder: Holder) {
+  live is_absent = is_away(holder, game.tale.season())
+
   (x, y) = spot(holder)
 
   <g class="inhabitant {holder.name}" transform="translate({x} {y})" style.--beat={Int(holder)}>
-    <g class.alive={not holder.is_place()}>
+    <g class.alive={not holder.is_place() and not @is_absent} class.faded={@is_absent}>
       <g transform="scale(0.55)" stroke-width="2.6"><Figure holder={holder}/></g>
     </g>
-    if game.is_searching and holder != :you {
+    if @is_absent {
+      <AwaySign holder={holder}/>
+    } else if game.is_searching and holder != :you {
       <text class="query" y="-58">"?"</text>
     }
     if has_name(holder) {
       <text class="name" y="15">{holder.title}</text>
     }
   </g>
+}
+
+// This stays within the room that's kept for the figure, so that no marker covers it.
+view AwaySign(holder: Holder) {
+  <g class="away">
+    <rect x="-17" y="-21" width="38" height="16" rx="2" fill={paint.red} stroke-width="1.5"/>
+    <text x="2" y="-9.5" textLength="32" lengthAdjust="spacingAndGlyphs">"away"</text>
+  </g>
+  if not has_name(holder) {
+    <text class="name" y="-28" textLength="50" lengthAdjust="spacingAndGlyphs">{holder.name}</text>
+  }
 }

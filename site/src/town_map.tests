@@ -57,13 +57,13 @@ test "the ways to and from the chimney both show their costs" {
 fn distance(a: (Int, Int), b: (Int, Int)) -> F64 { F64(a.0 - b.0).hypot(F64(a.1 - b.1)) }
 
 // With its outline, a marker's point reaches 19 from its middle. The ring's halo reaches 17, and a
-// digit 7.
+// digit 7, or 11 on a sleeping marker.
 test "every marker's cost can be read, whichever others show and wherever the ring rests" {
   rests = [Holder.you] + Riddance.all.map(riddance => riddance.holder)
   hidden = Handover.all.filter(step => {
     (x, y) = halfway(step)
     not (19 <= x <= scenery.width - 19 and 19 <= y <= scenery.height - 19)
-      or Handover.all.any(other => other != step and distance((x, y), halfway(other)) < 26.0)
+      or Handover.all.any(other => other != step and distance((x, y), halfway(other)) < 30.0)
       or rests.any(holder => distance((x, y), ring_spot(holder)) < 36.0)
   })
 
@@ -214,6 +214,72 @@ test "an open marker points the way that its handover runs" {
     ((from_x, from_y), (to_x, to_y), (x, y)) = (spot(step.from), spot(step.to), halfway(step))
     lean = (box.y + box.height / 2.0 - F64(y)).atan2(box.x + box.width / 2.0 - F64(x))
     expect (lean - F64(to_y - from_y).atan2(F64(to_x - from_x))).cos() > 0.99
+  }
+}
+
+fn throws(count: Size) -> List<Move> { List.filled(count, Move.attempt(:off_pier)) }
+
+test "a sleeping marker keeps its place, cost and thread, and has a shape of its own" {
+  tab = open_saved(:eternity, throws(2))
+  mackerel = [".toll.seabed_to_mackerel", ".toll.mackerel_to_skipper"]
+  places = mackerel.map(toll => tab.attribute(css(toll), "transform"))
+  tab.click("Throw it off the pier")
+  expect tab.count(css(".asleep, .toll rect")) == 0
+  tab.click("Skip ahead")
+  expect mackerel.map(toll => tab.texts(css("{toll}.asleep")).join("")) == ["2", "2"]
+  expect mackerel.map(toll => tab.attribute(css(toll), "transform")) == places
+  expect tab.count(css(".toll.asleep")) == 2 and tab.count(css(".toll rect")) == 2
+  expect tab.count(css(".thread")) == 4 and tab.count(css(".thread.asleep")) == 2
+
+  attempt(tab, "Throw it off the pier")
+  expect tab.texts(css(".toll.asleep")) == ["4", "3"]
+  expect tab.count(css(".asleep.seabed_to_crab, .asleep.home_by_swim")) == 2
+
+  // An ended habit is a cross both while the crab is away, and once he's back.
+  give_up(tab, "Give up swimming")
+  expect tab.texts(css(".toll.asleep")) == ["4"] and tab.texts(css(".toll.home_by_swim")) == ["×"]
+  attempt(tab, "Give it to Skipper Nan")
+  expect tab.count(css(".asleep")) == 0 and tab.texts(css(".toll.home_by_swim")) == ["×"]
+}
+
+test "those who are away have a sign and a name, and fate doesn't ask them" {
+  tab = open_saved(:eternity, [])
+  absent: List<List<Text>> = [
+    ["Sailor Ivo", "the magpie", "the crab"],
+    ["Mother", "the vicar", "chimney"],
+    ["little Tam", "the hen", "Biscuit"],
+    ["the mackerel", "the beach", "the vegetable plots"],
+  ]
+  for names in absent {
+    tab.click("Give it to Skipper Nan")
+    expect tab.texts(css(".map .away ~ .name")) == names and tab.count(css(".map .faded")) == 3
+    expect tab.count(css(".query")) == 22 and tab.count(css(".map .away ~ .query")) == 0
+    tab.click("Skip ahead")
+  }
+}
+
+test "in no season could a marker reach a name, a figure or the sign of someone who's away" {
+  set_time_limit(120s)
+  tab = open_still(:eternity, throws(each(0..4)))
+  for width in [320, 1280] {
+    tab.resize(width, 800)
+    expect tab.count(css(".map .away")) == 3
+    parts = measure(tab, ".map .figure, .map .name, .map .away")
+    covering =
+      Handover.all.filter(step => parts.any(part => distance_to(part, halfway(step)) < 21.0))
+    expect covering == []
+    expect not measure(tab, zoom_buttons).any(button => parts.any(part => part.overlaps(button)))
+  }
+}
+
+test "a sleeping marker takes no more room than an open one" {
+  tab = open_still(:eternity, throws(3))
+  for step in [Handover.seabed_to_mackerel, Handover.mackerel_to_skipper] {
+    (x, y) = (F64(halfway(step).0), F64(halfway(step).1))
+    box = measure(tab, ".toll.asleep.{step.name}")[0]
+    for reach in [x - box.x, y - box.y, box.x + box.width - x, box.y + box.height - y] {
+      expect 9.5 <= reach <= 19.0
+    }
   }
 }
 
