@@ -50,7 +50,7 @@ pub view TownMap() {
       role="img"
       aria-label="The town. Who has the ring: {game.holder.title}."
     >
-      <Scenery/>
+      <Scenery season={game.tale.season()}/>
       <g transform="translate(830 52)"><Fate is_beaten={game.tale.victory is not none}/></g>
       for step in game.seen {
         <Thread step={step}/>

@@ -242,6 +242,19 @@ test "a sleeping marker keeps its place, cost and thread, and has a shape of its
   expect tab.count(css(".asleep")) == 0 and tab.texts(css(".toll.home_by_swim")) == ["×"]
 }
 
+test "the map has the weather of its season, and keeps it while an attempt is told" {
+  tab = open_saved(:eternity, [])
+  for season in ["spring", "summer", "autumn", "winter", "spring"] {
+    expect tab.attribute(css(".weather"), "data-season") == season
+    tab.click("Give it to Skipper Nan")
+    expect tab.attribute(css(".weather"), "data-season") == season
+    tab.click("Skip ahead")
+  }
+
+  tab.click(css(".ring-label.ring-drowned"))
+  expect tab.count(css(".weather")) == 0
+}
+
 test "those who are away have a sign and a name, and fate doesn't ask them" {
   tab = open_saved(:eternity, [])
   absent: List<List<Text>> = [

@@ -1,18 +1,21 @@
 // Little Ebbing seen from the bay, without its inhabitants.
+import ../seasons { Season }
 import ./paint {
-  blue, cream, earth, gold, grass, green, navy, orange, pink, plum, red, sand, sea, sky, stone,
-  white, wood,
+  blue, cream, earth, gold, green, navy, orange, pink, plum, red, sand, sky, stone, white, wood,
 }
+import ./weather { Palette, Weather, palette_of }
 
 pub const width = 1000
 pub const height = 570
 
-pub view Scenery() {
-  <Land/>
+pub view Scenery(season: Season?) {
+  colors = palette_of(season)
+
+  <Land colors={colors}/>
   <Church/>
   <Lighthouse/>
   for (x, y) in [(298, 158), (655, 128), (22, 122), (965, 262)] key x {
-    <Tree x={x} y={y}/>
+    <Tree x={x} y={y} leaves={colors.leaves}/>
   }
   <House x={730} y={160} wall={cream} roof={plum}/>
   <House x={62} y={282} wall={stone} roof={navy} sign="PAWN"/>
@@ -22,26 +25,29 @@ pub view Scenery() {
   <House x={105} y={392} wall={cream} roof={green} sign="ANCHOR"/>
   <House x={272} y={395} wall={white} roof={blue} sign="FISH"/>
   <Harbor/>
+  if season is some(now) {
+    <Weather season={now}/>
+  }
 }
 
-view Land() {
-  <rect width={width} height={height} fill={sky} stroke="none"/>
+view Land(colors: Palette) {
+  <rect width={width} height={height} fill={colors.sky} stroke="none"/>
   <path
     class="clouds"
     d="M380 48q4-18 22-14 12-18 30-2 20-2 20 16ZM600 36q4-14 18-11 10-13 24-1 16-2 16 12ZM170 40q4-14 18-11 10-13 24-1 16-2 16 12Z"
     fill={white}
     stroke="none"
   />
-  <path d="M0 96Q200 50 420 92T800 96 1000 110V200H0Z" fill="#9fc48d" stroke="none"/>
-  <path d="M0 126Q160 92 360 112T700 108 1000 140V440H0Z" fill={grass}/>
+  <path d="M0 96Q200 50 420 92T800 96 1000 110V200H0Z" fill={colors.hills} stroke="none"/>
+  <path d="M0 126Q160 92 360 112T700 108 1000 140V440H0Z" fill={colors.grass}/>
   <path
     d="M-10 296Q250 304 500 304T880 270Q930 220 800 182 600 196 400 184T150 180M240 182Q170 240 200 300T205 400M440 304Q420 360 470 400"
     stroke={cream}
     stroke-width="24"
   />
   <path d="M0 378H620V424H0Z" fill="#e3dcc8" stroke="none"/>
-  <path d="M585 424Q590 350 700 338T1000 322V520H585Z" fill={sand} stroke="none"/>
-  <path d="M0 424H620Q740 420 820 456T1000 478V570H0Z" fill={sea}/>
+  <path d="M585 424Q590 350 700 338T1000 322V520H585Z" fill={colors.sand} stroke="none"/>
+  <path d="M0 424H620Q740 420 820 456T1000 478V570H0Z" fill={colors.sea}/>
   <path class="surf" d="M632 432Q740 430 816 464T1000 487" stroke={white} stroke-width="4"/>
   <path d="M0 420H622v12H0Z" fill={stone}/>
   <g class="waves" stroke={white}>
@@ -64,10 +70,10 @@ view House(x: Int, y: Int, wall: Literal, roof: Literal, sign: Str = "") {
   </g>
 }
 
-view Tree(x: Int, y: Int) {
+view Tree(x: Int, y: Int, leaves: Literal) {
   <g transform="translate({x} {y})">
     <path d="M-4 0v-24h8V0Z" fill={earth}/>
-    <path d="M-16-20C-36-22-32-44-20-44-20-64 18-66 20-44 34-42 34-20 16-20Z" fill={green}/>
+    <path d="M-16-20C-36-22-32-44-20-44-20-64 18-66 20-44 34-42 34-20 16-20Z" fill={leaves}/>
   </g>
 }
 
