@@ -19,7 +19,7 @@ pub view Life() {
         }
       </p>
       if @years > 0 {
-        <small>"including {@years} for {@years.with_noun("year", "years")} gone by"</small>
+        <small>"{@years.with_noun("year", "years")} gone by, at a heart a year"</small>
       }
     </header>
     <ul class="rooms" tabindex="-1">

@@ -60,7 +60,7 @@ test "a heart goes when winter turns to spring, once that return has been told" 
   expect tab.texts(css(".roof p, .roof small")) == ["All the lights are on"]
   tab.click("Skip ahead")
   expect tab.texts(css(".roof p, .roof small"))
-    == ["1 heart given up", "including 1 for 1 year gone by"]
+    == ["1 heart given up", "1 year gone by, at a heart a year"]
 }
 
 test "a sale that's a season too late comes back by Tam, and costs another year" {
@@ -70,7 +70,7 @@ test "a sale that's a season too late comes back by Tam, and costs another year"
   expect tab.texts(css(".route"))[0]
     == "Back for 5 coins: the rummage stall → little Tam → Postie Winnie → me."
   expect tab.texts(css(".roof p, .roof small"))
-    == ["13 hearts given up", "including 2 for 2 years gone by"]
+    == ["13 hearts given up", "2 years gone by, at a heart a year"]
 }
 
 test "no heart goes with time in a tale that has no seasons" {

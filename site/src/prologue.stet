@@ -34,8 +34,8 @@ pub view Prologue(ring: Ring) {
         <p>
           "Each return moves the town on a season, and giving something up takes no time. The "
           "almanac says who's away. You can't leave the ring with them, and any handover to or "
-          "from them is asleep, so fate can't use it. Each time winter turns to spring, you lose a "
-          "heart."
+          "from them is asleep, so fate can't use it. The map marks that with a moon. Each time "
+          "winter turns to spring, you lose a heart."
         </p>
       </li>
     }

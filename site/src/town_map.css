@@ -32,12 +32,11 @@
 .query { font: 700 26px var(--serif); stroke: var(--gold); stroke-width: 6; paint-order: stroke }
 .toll text { stroke: none; font: 700 15px var(--font-sans) }
 .toll.asleep text, .away text { fill: var(--white) }
-.snore { stroke-width: 1.6 }
 .away text { stroke: none; font: 700 13px var(--font-sans) }
 .faded { filter: grayscale(1); opacity: 0.4 }
 .thread { stroke-width: 2.5; stroke-dasharray: 3 7; opacity: 0.75 }
 .taken { stroke: #6b2f8c; stroke-width: 5; stroke-dasharray: 2 8; opacity: 1 }
-.thread.asleep { stroke: #3b5278; stroke-width: 1.5; stroke-dasharray: 12 6; opacity: 0.6 }
+.thread.asleep { stroke: var(--ink); stroke-width: 1.5; stroke-dasharray: 14 7; opacity: 0.7 }
 .broken { stroke: var(--red); stroke-width: 2; opacity: 0.5 }
 
 @media (prefers-reduced-motion: no-preference) {

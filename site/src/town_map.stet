@@ -194,7 +194,7 @@ view Toll(step: Handover) {
     if @is_sleeping {
       <path d="M18 0 9 5V-5Z" fill={paint.navy} style.rotate="{heading}rad"/>
       <rect x="-11.5" y="-10" width="23" height="20" rx="2" fill={paint.navy}/>
-      <path class="snore" d="M3-6h5l-5 6h5" stroke={paint.white}/>
+      <path d="M9-7A5 5 0 1 0 9 2 5.5 5.5 0 0 1 9-7Z" fill={paint.gold} stroke="none"/>
       <text x="-4" y="5">"{step.cost}"</text>
     } else if is_open(step, game.tale.ended) {
       <path d="M18 0 6 9A11 11 0 1 1 6-9Z" fill={paint.gold} style.rotate="{heading}rad"/>
