@@ -112,6 +112,7 @@ pub fn open_handovers(ended: [Habit], season: Season?) -> List<Handover> {
     not is_away(step.from, season) and not is_away(step.to, season)
   }
 
+  prove every step: Handover { Handover.all[Int(step)] == step and Handover.all.has(step) }
   Handover.all.filter(step => is_open(step, ended) and not is_asleep(step, season))
 }
 
