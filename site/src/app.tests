@@ -1,6 +1,7 @@
 import test_tabs { css, open_tab }
+import ./book { Move }
 import ./habits { Habit }
-import ./playing { attempt, give_up, shut_out_the_sea }
+import ./playing { attempt, give_up, open_saved, shut_out_the_sea }
 
 with test_tabs
 
@@ -78,4 +79,9 @@ test "a double click on one vow doesn't make another" {
 test "random play never breaks the page" {
   set_time_limit(120s)
   open_tab("/").run_random_steps(120)
+}
+
+test "random play through the seasons never breaks the page" {
+  set_time_limit(120s)
+  open_saved(:eternity, List.filled(3, Move.attempt(:off_pier))).run_random_steps(120)
 }

@@ -6,6 +6,7 @@ import ./book { Book }
 import ./fate { cheapest_chain }
 import ./habits { Habit, predecessor }
 import ./handovers { Handover }
+import ./seasons { Absence }
 import ./tale { Ring, open_handovers }
 import ./town { Holder, Riddance }
 
@@ -55,6 +56,10 @@ fn checksum(rows: [Text]) -> u32 { crc.crc32(0, rows.join("\n")) }
 
 test "the tables that a tale is replayed by haven't changed" {
   expect Ring.all.map(ring => ring.allowance) == [7, 9, 12, 13]
+  expect Ring.all.filter(ring => ring.has_seasons) == [:eternity]
+  expect Absence.all.map(it => "{it.season.name} {it.holder.name}").join(", ")
+    == "spring crab, spring magpie, spring sailor, summer mother, summer vicar, summer chimney, "
+      + "autumn child, autumn dog, autumn hen, winter mackerel, winter beach, winter plots"
   expect checksum(Riddance.all.map(way => "{way.name} {way.holder.name}")) == 1995105980
   expect checksum(Habit.all.map(it => "{it.name} {it.joy} {predecessor(it)?.name else ""}"))
     == 3923770014
