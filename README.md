@@ -26,28 +26,34 @@ Only the fourth tale has seasons. It begins in the spring of year 1, and so does
 - **You can't leave the ring with one of them.** Such a move in a save is skipped, and takes no time. A habit that a return has used can be ended in any season.
 - **Each time winter turns to spring, you lose a heart,** which counts in the score and the best.
 - **The page stays in an attempt's season** until the telling ends or is skipped.
+- **"Again" is offered once you've broken a link,** as with the other rings, and not for one that's only asleep.
+- **Your chimney is only named on the map while it's away,** above its sign, since markers have the room below it.
 
 ## Known limits
 
 - **A damaged save is set aside whole.** One move that can't be read gives a fresh book and a warning, in place of all four tales and their bests. If you play on or turn to another ring, the old text is kept in the browser's storage as `book.unread`.
 - **A saved best from par to 35 is trusted,** and for the eternity ring any from 12 up. A player who edits one cheats only themselves.
 - **A browser that's killed can lose its last minute of moves.** Saves are in its ordinary local storage.
+- **A page from before the eternity ring can't read a save that mentions it.** So a tab that's been open since then takes the save for a damaged one, until it's reloaded.
 - **A very long tale is slow,** since each move replays all of it.
 
 ## The rules, and what's proved
 
-These are proved for every tale, however long, as it's replayed from a save. The claims are in fate.stet, tale.stet, book.stet, telling.stet and game.stet.
+These are proved for every tale, however long, as it's replayed from a save. The claims are in fate.stet, seasons.stet, tale.stet, book.stet, telling.stet and game.stet.
 
-- **Fate takes the cheapest chain.** No chain of open handovers costs less than the one that brings the ring back. A handover is open if it needs no habit, or needs one that you have.
+- **Fate takes the cheapest chain.** No chain of open handovers costs less than the one that brings the ring back. A handover is open if it isn't asleep, and needs no habit or one that you have.
 - **A tie goes to the longer story.** If two chains are equally long too, fate looks at the handovers that they don't share, and passes over the chain with the one that's lowest in the table in handovers.stet. So from the vicar, the ring reaches Mother by Mrs. Pruitt and not by the stall, since `stall_to_mother` is the lowest of those four rows.
 - **You win just when no chain fits the allowance.** One that costs exactly the allowance fits.
 - **The ring has one holder or resting place at each step.** A return starts where you left the ring, each handover takes it from where the last one put it, and the last gives it to you. Partway through the telling, it's with whoever hands it on next.
+- **Nobody and nowhere that's away in an attempt's season has the ring in that attempt,** whether it's a return or the win, and however much of it has been told. Until you win, a way is allowed just when its holder isn't away.
+- **The season moves on once for each return, and by no other move.** The eternity ring's tale starts, and starts over, in the spring of year 1, and the other tales never have a date. The story that's being told has its own attempt's date.
+- **A score is the hearts of the habits that were ended,** and one more for each time that winter has turned to spring.
 - **You can end a habit just when you have it and a return has used it,** until you win.
 - **Every return has a link that you can break.** When the ring comes back, its last handover needs a habit that you can then end.
 - **An ended habit never appears in a later return.** No handover of a later return depends on it, and no run of moves brings it back, rewrites a return or undoes a win. Starting over begins a new tale, with all of your habits.
 - **Every move counts.** A move goes in the book just when the rules allow it, and the tale that's read back follows all of its moves in order, skipping only forbidden ones. The same moves can only tell one tale. Playing or starting over leaves the other rings alone.
 - **Turning to a ring changes no tale and no best,** from any ring to any other. That's proved of `turn_to`, which makes the change to the book. That the tabs and "Next" do nothing else to the save is only tested.
-- **Only a winning move changes a best,** to the lower of its score and the earlier best. A saved best that's below the ring's par of 5, 10 or 17 counts as none.
+- **Only a winning move changes a best,** to the lower of its score and the earlier best. A saved best that's below the ring's par of 5, 10, 17 or 12 counts as none.
 - **The coin on a choice** is the cost of the cheapest open chain that's made of handovers from your returns. There's no coin if there's no such chain.
 
 One claim, in app.stet, is about the page: **no control starts a tale over until you've said yes to a question.** That it's the right question, and the right tale, is only tested.
@@ -55,18 +61,20 @@ One claim, in app.stet, is about the page: **no control starts a tale over until
 ### Where the proofs stop
 
 - They're about calls that return. `stet prove` lists that as an assumption about `Book.tale`.
-- They take the tables as given: the costs, the allowances, the pars, which habit a handover needs, and which habit replaces which.
+- They take the tables as given: the costs, the allowances, the pars, which habit a handover needs, which habit replaces which, and who's away when.
 - The rules' proofs run from a book in memory to the tale, the story so far and the ring's holder. They don't cover the browser's storage, the handlers in game.stet that pass on your moves and pace the telling, or any view. A handler can't reach a book's moves or bests, but no claim stops it from saving a whole new book.
 
 ## What's only tested
 
 - That the search ends, and that giving up what fate uses wins with every ring and riddance.
-- Adding up the hearts for a score. That 5, 10 and 17 can be reached in play, and can't be beaten. That a saved best above 35, which is all the hearts there are, counts as none.
+- Adding up the habits' hearts. That 5, 10, 17 and 12 can be reached in play, and can't be beaten. That a saved best above 35, which is all the hearts that habits have, counts as none, except for the eternity ring.
 - That winning shows everything you sacrificed. One test ends all sixteen habits, and reads back each one's title, emblem, hearts and farewell.
+- That the page stays in an attempt's season while it's told, and what it shows of the seasons: the almanac, the reasons on the choices, the dates, the weather, the signs, the sleeping markers and the lost years.
+- That the four tabs and the almanac fit without sideways scrolling, at widths from 320 to 1280.
 - That no caption or speech bubble speaks of a habit that its handover doesn't need. The tests look for a list of words for each habit, and for any new "you" or "your" in a panel of sheer chance. A paraphrase could get past both, so a checksum also fails at any rewording, until someone has read it.
 - Saving, including a damaged save, full storage and two tabs.
 - That a move or a fresh start only changes the tale that you were shown. If another tab has played on in it, or turned to another ring, yours is refused, and the page says so and catches up.
-- That no marker on the map covers a name, a holder's figure or another marker's cost, or is hidden by the ring at rest. Each marker has one place in every tale, so the tests try all 78, against the names and figures as Chromium draws them with motion reduced. The names have room for a wider font than the one that's tested. Markers may cover scenery, and threads may cross anything.
+- That no marker on the map covers a name, a holder's figure or another marker's cost, or is hidden by the ring at rest. Each marker has one place in every tale, so the tests try all 78, against the names and figures as Chromium draws them with motion reduced, and against the signs of those who are away in each season. The names have room for a wider font than the one that's tested. Markers may cover scenery, and threads may cross anything.
 - That the zoom buttons cover no figure, name, marker or resting ring while the whole town is in view, at sixteen widths from 320 up. They're below a small map, and in the corner of a large one.
 - All else that the page shows and does: the strip, the map, the totals, the diary, and the mark on a coin that's too dear for the open ring.
 
@@ -80,14 +88,14 @@ It's all in site/src.
 
 | Files | What they have |
 |-|-|
-| town, habits, handovers | The town, as tables |
+| town, habits, handovers, seasons | The town and its calendar, as tables |
 | fate, tale, par, book | The search, the rules, the best scores and what's saved |
 | telling, game | The story so far, and the page's state and pacing |
 | script, staging, art/ | The words and the drawings |
 | app and the rest | The views, with their style sheets beside them |
 
-A save holds only the player's moves, so a change to the town's costs, or to the order of its handovers, retells saved tales. retelling.tests fails at such a change, so that it's only made on purpose.
+A save holds only the player's moves, so a change to the town's costs, the order of its handovers or who's away retells saved tales. retelling.tests fails at such a change, so that it's only made on purpose.
 
 The markers are placed when the page is built, in town_map.stet, which has the room that each figure and name takes. If a drawing outgrows that and meets a marker, town_map.tests fails.
 
-The page uses Stet's look, tabs, dialog, toasts and zoomable. It leaves out tooltips, which covered the neighboring choices, and has a line of legend there instead.
+The page uses Stet's look, tabs, dialog, toasts, icons and zoomable. It leaves out tooltips, which covered the neighboring choices, and has a line of legend there instead. The almanac is four cards and not a data_table, since it has nothing to sort, filter or select, and has to fit in one band above the map.
