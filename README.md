@@ -11,6 +11,14 @@ After a return, you may end any habit that fate has used. That costs hearts, and
 
 It's HTML and SVG, written in Stet, and needs Node 22.15 or later to build. Stet's pages are experimental, and this one has only been tried in Chromium.
 
+## Repeats
+
+A repeat is a return by the same way and the same chain as the tale's previous attempt, with no habit ended between the two. It counts as a return like any other. Its whole strip is there at once, as after skipping, and its heading and diary entry name the latest earlier attempt that wasn't a repeat. Any other attempt is told a panel at a time.
+
+- **With the first three rings,** the same way with no habit ended is always a repeat.
+- **With the eternity ring, it's only a repeat if fate would choose that chain again in the new season.** The ticket that asked for repeats has the ring always come back as it did last time. But that could hand it to someone who's away, pass over a cheaper chain or the winner of a tie, deny you a win, and retell saved tales, so those rules come first. Such an attempt is a new story: it's told a panel at a time, its route is in the diary, and later repeats name it. The fourth throw off the pier is one, since the mackerel has gone south.
+- **The second click of a double click does nothing on a choice.**
+
 ## The eternity ring
 
 Only the fourth tale has seasons. It begins in the spring of year 1, and so does starting over. An attempt happens wholly in one season, and each return moves the tale on to the next. Nothing else does. Each season takes three holders out of the story:
@@ -26,6 +34,7 @@ Only the fourth tale has seasons. It begins in the spring of year 1, and so does
 - **You can't leave the ring with one of them.** Such a move in a save is skipped, and takes no time. A habit that a return has used can be ended in any season.
 - **Each time winter turns to spring, you lose a heart,** which counts in the score and the best.
 - **The page stays in an attempt's season** until the telling ends or is skipped.
+- **An outdoor panel has the map's sky, land and sea for its own attempt's season,** wherever it's read. So does the plan that fate couldn't afford. Captions, figures, buildings, and indoor and underwater panels are the same all year.
 - **"Again" is offered once you've broken a link,** as with the other rings, and not for one that's only asleep.
 - **Your chimney is only named on the map while it's away,** above its sign, since markers have the room below it.
 
