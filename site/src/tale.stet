@@ -18,8 +18,15 @@ pub fn Ring.date(self, return_count: Size) -> Date? {
   if @has_seasons { date_after(return_count) } else { none }
 }
 
-// `sacrifices_before` is how many habits had been ended when the attempt was made.
-pub data Return { riddance: Riddance, chain: List<Handover>, sacrifices_before: Size, date: Date? }
+// `sacrifices_before` is how many habits had been ended when the attempt was made. A repeat has
+// `same_as`, which is the number of the attempt that first told its story, counting from 1.
+pub data Return {
+  riddance: Riddance,
+  chain: List<Handover>,
+  sacrifices_before: Size,
+  date: Date?,
+  same_as: Size?,
+}
 
 pub type Tale {
   pub readonly ring: Ring,
@@ -169,13 +176,29 @@ pub fn Tale.attempt(edit self, riddance: Riddance) {
 
   claim @ended == old @ended and @ring == old @ring
 
+  // Fate searches even for the same way twice running, since a new season may change its choice.
   if cheapest_chain(riddance.holder, open_handovers(@ended, @season())) is some(chain)
       and cost_of(chain) <= @ring.allowance {
     proof last_link_is_a_habit(chain, riddance, @ring)
-    @returns.push(Return { riddance, chain, sacrifices_before: @ended.size, date: @date() })
+    same_as = @repeated_attempt(riddance, chain)
+    @returns.push(Return {
+      riddance,
+      chain,
+      sacrifices_before: @ended.size,
+      date: @date(),
+      same_as,
+    })
   } else {
     @victory = riddance
   }
+}
+
+// The number of the attempt that the next return would repeat, if it took this way and this chain.
+fn Tale.repeated_attempt(self, riddance: Riddance, chain: [Handover]) -> Size? {
+  previous = try @returns.last()
+  if previous.riddance != riddance or previous.sacrifices_before != @ended.size { return none }
+  if previous.chain != chain { return none }
+  previous.same_as else @returns.size
 }
 
 // Sheer chance can only hand you the ring by a miracle, which fate can never afford.

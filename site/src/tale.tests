@@ -92,3 +92,48 @@ test "only the eternity ring has a date, or a way that can't be chosen" {
     }
   }
 }
+
+fn repeats(tale: Tale) -> List<Size?> { tale.returns.map(past => past.same_as) }
+
+fn after_attempts(take tale: Tale, ways: [Riddance]) -> Tale {
+  for way in ways { tale.attempt(way) }
+
+  tale
+}
+
+test "a repeat names the latest attempt that wasn't one, and a vow or another way ends the run" {
+  var tale =
+    after_attempts(Tale(:engagement), [:off_pier, :off_pier, :off_pier, :to_vicar, :off_pier])
+  tale.give_up(:tea)
+  tale = after_attempts(tale, [:off_pier, :off_pier])
+  expect repeats(tale) == [none, 1, 1, none, none, none, 6]
+  expect tale.returns.count(past => past.chain == tale.returns[0].chain) == 6
+  expect tale.times_used(:fish) == 6
+}
+
+test "with no seasons, the same way twice running is always a repeat" {
+  way = Riddance.all[each(0..12)]
+  tale = after_attempts(Tale(each(Ring.engagement, Ring.heirloom, Ring.drowned)), [way, way, way])
+  expect repeats(tale) == [none, 1, 1]
+}
+
+test "it's no repeat when the last chain has fallen asleep" {
+  tale = after_attempts(Tale(:eternity), List.filled(6, Riddance.off_pier))
+  expect tale.returns.map(past => past.chain[0].to)
+    == [:mackerel, :mackerel, :mackerel, :crab, :mackerel, :mackerel]
+  expect repeats(tale) == [none, 1, 1, none, none, 5]
+}
+
+test "it's no repeat when a cheaper chain has woken" {
+  tale = after_attempts(Tale(:eternity), List.filled(4, Riddance.in_churchyard))
+  expect tale.returns.map(past => cost_of(past.chain)) == [6, 5, 5, 5]
+  expect repeats(tale) == [none, none, 2, 2]
+}
+
+test "it's no repeat when a chain that wins the tie has woken" {
+  var tale = after_attempts(Tale(:eternity), [:at_stall, :to_skipper])
+  tale.give_up(:lunch)
+  tale = after_attempts(tale, [:at_stall, :at_stall])
+  expect tale.returns[2..].map(past => (cost_of(past.chain), past.chain.size)) == [(5, 1), (5, 3)]
+  expect repeats(tale) == [none, none, none, none]
+}
