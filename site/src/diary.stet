@@ -26,6 +26,7 @@ pub view Diary() {
           riddance: past.riddance,
           chain: past.chain,
           date: past.date,
+          same_as: past.same_as,
         }
         <Entry story={story} on.open={@rereading = story}/>
       }
@@ -43,7 +44,11 @@ view Entry(story: Story, on.open) {
       <p class="date">{date.title()}</p>
     }
     <p class="route">
-      "Back for {cost_of(story.chain)} coins: {story.chain.map(step => step.from.title).join(" → ")} → me."
+      if story.same_as is some(number) {
+        "Back the same way as attempt {number}, for {cost_of(story.chain)} coins."
+      } else {
+        "Back for {cost_of(story.chain)} coins: {story.chain.map(step => step.from.title).join(" → ")} → me."
+      }
     </p>
     for habit in game.tale.ended_after(story.number - 1) {
       <p class="resolution">"Resolved: {habit.vow}."</p>

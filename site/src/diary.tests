@@ -1,4 +1,5 @@
 import test_tabs { css, open_tab, wait }
+import ./book { Move }
 import ./playing { attempt, biding_time, give_up, open_saved }
 
 with test_tabs
@@ -89,4 +90,40 @@ test "saved moves that a season forbids are left out of the diary, and play goes
     == ["Back for 4 coins", "Back for 7 coins"]
   attempt(tab, "Give it to the vicar")
   expect tab.texts(css("#story h2")) == ["Attempt 3: Give it to the vicar Autumn, year 1"]
+}
+
+test "a repeat in an old save is shown as one, though a skipped move comes between" {
+  tab = open_tab("/")
+  moves = `[{"attempt":"at_gull"},{"give_up":"fish"},{"attempt":"at_gull"}]`
+  tab.store(:local, "book", `{"ring":"drowned","moves":[["drowned",` + moves + "]]}")
+  tab.reload()
+  expect tab.texts(css(".entry button, .entry p")) == [
+    "2. Throw it at a gull",
+    "Back the same way as attempt 1, for 4 coins.",
+    "1. Throw it at a gull",
+    "Back for 4 coins: the gull → Bram the baker → Mrs. Pruitt → me.",
+  ]
+  expect tab.texts(css("#story h2")) == ["Attempt 2: Throw it at a gull Same as attempt 1"]
+}
+
+test "a repeat keeps its date and resolutions, and a new season's route is given in full" {
+  tab = open_saved(:eternity, List.filled(3, Move.attempt(:in_churchyard)) + [Move.give_up(:cat)])
+  expect tab.texts(css(".entry button, .entry p")) == [
+    "3. Bury it in the churchyard",
+    "Autumn, year 1",
+    "Back the same way as attempt 2, for 5 coins.",
+    "Resolved: Send the cat away.",
+    "2. Bury it in the churchyard",
+    "Summer, year 1",
+    "Back for 5 coins: the churchyard → the magpie → your cat → me.",
+    "1. Bury it in the churchyard",
+    "Spring, year 1",
+    "Back for 6 coins: the churchyard → Biscuit → Mrs. Pruitt → me.",
+  ]
+  tab.click("3. Bury it in the churchyard")
+  expect tab.texts(css("dialog h2"))
+    == ["Attempt 3: Bury it in the churchyard Autumn, year 1 Same as attempt 2"]
+  tab.click("Close")
+  tab.click("2. Bury it in the churchyard")
+  expect tab.texts(css("dialog h2")) == ["Attempt 2: Bury it in the churchyard Summer, year 1"]
 }

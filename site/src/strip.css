@@ -9,7 +9,9 @@ header {
 }
 
 h2 { margin-right: auto }
-.date { color: var(--red); font: italic 700 1.1rem var(--serif); white-space: nowrap }
+.date, .same { font: italic 700 1.1rem var(--serif); white-space: nowrap }
+.date { color: var(--red) }
+.same { color: var(--faded) }
 
 /* On a phone the strip grows downward, so room is kept on the screen for the panels to come. */
 @media (width < 50rem) {

@@ -35,6 +35,10 @@ pub view Heading(story: Story) {
     " "
     <small class="date">{date.title()}</small>
   }
+  if story.same_as is some(number) {
+    " "
+    <small class="same">"Same as attempt {number}"</small>
+  }
 }
 
 view Account(spent: Int) {

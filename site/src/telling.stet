@@ -4,8 +4,15 @@ import ./seasons { Date, is_away }
 import ./tale { Tale, holder_after }
 import ./town { Holder, Riddance }
 
-// An attempt, as far as it has been told. The winning one has no chain.
-pub data Story { number: Int, riddance: Riddance, chain: List<Handover>, date: Date? }
+// An attempt, as far as it has been told. The winning one has no chain, and only a repeat has
+// `same_as`.
+pub data Story {
+  number: Int,
+  riddance: Riddance,
+  chain: List<Handover>,
+  date: Date?,
+  same_as: Size?,
+}
 
 // `steps` is how many handovers have been told, or none if they all have.
 pub fn story_so_far(whole: Tale, steps: Size?) -> Story? {
@@ -26,13 +33,13 @@ pub fn story_so_far(whole: Tale, steps: Size?) -> Story? {
   claim if result is some(story) { story.date == whole.ring.date(story.number - 1) }
 
   if whole.victory is some(riddance) {
-    return Story { number: whole.returns.size + 1, riddance, chain: [], date: whole.date() }
+    return Story { number: whole.returns.size + 1, riddance, chain: [], date: whole.date(), same_as: none }
   }
 
   latest = try whole.returns.last()
   var chain = latest.chain
   if steps is some(count) { chain.truncate(count) }
-  Story { number: whole.returns.size, riddance: latest.riddance, chain, date: latest.date }
+  Story { number: whole.returns.size, riddance: latest.riddance, chain, date: latest.date, same_as: latest.same_as }
 }
 
 pub fn holder_in(told: Story?) -> Holder {
