@@ -27,6 +27,7 @@ pub view Choices() {
   </section>
 }
 
+// A repeat leaves the choices open, so the second half of a double click is ignored.
 view Choice(riddance: Riddance) {
   live known_cost = game.tale.known_cost(riddance)
   live absence = absence_of(riddance.holder, game.tale.season())
@@ -42,7 +43,7 @@ view Choice(riddance: Riddance) {
     aria-label={riddance.command()}
     aria-description={@description}
     disabled={game.is_telling or not game.tale.can_attempt(riddance)}
-    on.click={game.attempt(riddance)}
+    on.click={if event.click_count <= 1 { game.attempt(riddance) }}
   >
     <svg class="ink" viewBox="-55 -108 110 112" aria-hidden="true">
       <Figure holder={riddance.holder}/>

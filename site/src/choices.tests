@@ -1,6 +1,6 @@
 import test_tabs { BrowserTab, css }
 import ./book { Move }
-import ./playing { attempt, give_up, open_saved }
+import ./playing { attempt, give_up, open_saved, repeat }
 
 with test_tabs
 
@@ -69,9 +69,10 @@ test "each season shuts the ways to those who are away, and says why" {
   tab = open_saved(:eternity, [])
   expect tab.attribute("Sell it to a sailor", "aria-description")
     == "Away this spring: Sailor Ivo (at sea)."
-  for shut in ways + [ways[0]] {
+  for at, shut in ways + [ways[0]] {
     expect shut_ways(tab) == shut and tab.count(css(".reason")) == shut.size
-    attempt(tab, "Give it to Skipper Nan")
+    command = "Give it to Skipper Nan"
+    if at == 0 { attempt(tab, command) } else { repeat(tab, command) }
   }
 }
 

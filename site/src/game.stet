@@ -64,7 +64,9 @@ pub fn attempt(riddance: Riddance) {
   if @is_telling { return }
 
   @book_before = @saved.value
-  if play(:attempt(riddance)) { tell() }
+  if not play(:attempt(riddance)) { return }
+
+  if @story?.same_as is none { tell() } else { skip_ahead() }
 }
 
 // This mustn't save. A save that comes upon another tab's calls `finish_telling`, which stops this.

@@ -1,6 +1,6 @@
 import test_tabs { css, open_tab, wait }
 import ./book { Move }
-import ./playing { attempt, biding_time, give_up, open_saved }
+import ./playing { attempt, biding_time, give_up, open_saved, repeat }
 
 with test_tabs
 
@@ -65,7 +65,7 @@ test "a heart goes when winter turns to spring, once that return has been told" 
 
 test "a sale that's a season too late comes back by Tam, and costs another year" {
   tab = open_saved(:eternity, biding_time)
-  attempt(tab, "Give it to Skipper Nan")
+  repeat(tab, "Give it to Skipper Nan")
   attempt(tab, "Sell it at the rummage stall")
   expect tab.texts(css(".route"))[0]
     == "Back for 5 coins: the rummage stall → little Tam → Postie Winnie → me."

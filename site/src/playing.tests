@@ -21,6 +21,12 @@ pub fn attempt(tab: BrowserTab, command: Str) {
   tab.click("Skip ahead")
 }
 
+// A repeat has no telling to skip.
+pub fn repeat(tab: BrowserTab, command: Str) {
+  tab.click(command)
+  expect not tab.is_visible("Skip ahead") and tab.is_visible("Break a link?")
+}
+
 pub fn give_up(tab: BrowserTab, vow: Str) { tab.click(css(".lesson button", text: vow)) }
 
 // Every move of the cheapest win over the eternity ring, except for the last sale at the stall.

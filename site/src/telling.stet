@@ -33,13 +33,25 @@ pub fn story_so_far(whole: Tale, steps: Size?) -> Story? {
   claim if result is some(story) { story.date == whole.ring.date(story.number - 1) }
 
   if whole.victory is some(riddance) {
-    return Story { number: whole.returns.size + 1, riddance, chain: [], date: whole.date(), same_as: none }
+    return Story {
+      number: whole.returns.size + 1,
+      riddance,
+      chain: [],
+      date: whole.date(),
+      same_as: none,
+    }
   }
 
   latest = try whole.returns.last()
   var chain = latest.chain
   if steps is some(count) { chain.truncate(count) }
-  Story { number: whole.returns.size, riddance: latest.riddance, chain, date: latest.date, same_as: latest.same_as }
+  Story {
+    number: whole.returns.size,
+    riddance: latest.riddance,
+    chain,
+    date: latest.date,
+    same_as: latest.same_as,
+  }
 }
 
 pub fn holder_in(told: Story?) -> Holder {

@@ -220,7 +220,7 @@ test "an open marker points the way that its handover runs" {
 fn throws(count: Size) -> List<Move> { List.filled(count, Move.attempt(:off_pier)) }
 
 test "a sleeping marker keeps its place, cost and thread, and has a shape of its own" {
-  tab = open_saved(:eternity, throws(2))
+  tab = open_saved(:eternity, [:attempt(:off_pier), :attempt(:to_skipper)])
   mackerel = [".toll.seabed_to_mackerel", ".toll.mackerel_to_skipper"]
   places = mackerel.map(toll => tab.attribute(css(toll), "transform"))
   tab.click("Throw it off the pier")
@@ -242,11 +242,14 @@ test "a sleeping marker keeps its place, cost and thread, and has a shape of its
   expect tab.count(css(".asleep")) == 0 and tab.texts(css(".toll.home_by_swim")) == ["×"]
 }
 
+// These are open all year, and taking them in turn makes no repeat, so every attempt is told.
+const ways_in_turn: List<Text> = ["Give it to Skipper Nan", "Throw it at a gull"]
+
 test "the map has the weather of its season, and keeps it while an attempt is told" {
   tab = open_saved(:eternity, [])
-  for season in ["spring", "summer", "autumn", "winter", "spring"] {
+  for at, season in ["spring", "summer", "autumn", "winter", "spring"] {
     expect tab.attribute(css(".weather"), "data-season") == season
-    tab.click("Give it to Skipper Nan")
+    tab.click(ways_in_turn[at % 2])
     expect tab.attribute(css(".weather"), "data-season") == season
     tab.click("Skip ahead")
   }
@@ -263,8 +266,8 @@ test "those who are away have a sign and a name, and fate doesn't ask them" {
     ["little Tam", "the hen", "Biscuit"],
     ["the mackerel", "the beach", "the vegetable plots"],
   ]
-  for names in absent {
-    tab.click("Give it to Skipper Nan")
+  for at, names in absent {
+    tab.click(ways_in_turn[at % 2])
     expect tab.texts(css(".map .away ~ .name")) == names and tab.count(css(".map .faded")) == 3
     expect tab.count(css(".query")) == 22 and tab.count(css(".map .away ~ .query")) == 0
     tab.click("Skip ahead")
