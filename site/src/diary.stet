@@ -62,6 +62,6 @@ view Rereading(story: Story, on.close) {
       <h2><Heading story={story}/></h2>
       <button class="small" on.click={on.close()}>"Close"</button>
     </header>
-    <Panels riddance={story.riddance} chain={story.chain}></Panels>
+    <Panels riddance={story.riddance} chain={story.chain} season={story.date?.season}></Panels>
   </dialog.Dialog>
 }

@@ -74,7 +74,7 @@ pub view NearMiss(riddance: Riddance) {
   if @plan is some(chain) {
     <details class="near-miss">
       <summary>"Read the plan that fate couldn't afford: {cost_of(chain)} coins"</summary>
-      <Panels riddance={riddance} chain={chain}></Panels>
+      <Panels riddance={riddance} chain={chain} season={game.tale.season()}></Panels>
     </details>
   }
 }

@@ -1,5 +1,7 @@
 // What's behind the figures in a panel of the comic strip.
-import ./paint { cream, gold, grass, navy, pink, red, sand, sea, sky, stone, white, wood }
+import ../seasons { Season }
+import ./paint { cream, gold, navy, pink, red, sand, sea, sky, stone, white, wood }
+import ./weather { Palette, palette_of }
 
 pub const width = 240
 pub const height = 190
@@ -7,15 +9,18 @@ pub const deck_y = 160
 
 pub type Setting = underwater | pier | shore | quay | fields | rooftops | shop | parlor | night
 
-pub view Backdrop(setting: Setting) {
+// The season only shows out of doors, and above the water.
+pub view Backdrop(setting: Setting, season: Season?) {
+  colors = palette_of(season)
+
   <g stroke="none">
     match setting {
       :underwater => <Underwater/>
-      :pier => <Pier/>
-      :shore => <Seaside ground={sand}/>
-      :quay => <Seaside ground={stone}/>
-      :fields => <Fields/>
-      :rooftops => <Rooftops/>
+      :pier => <Pier colors={colors}/>
+      :shore => <Seaside colors={colors} ground={colors.sand}/>
+      :quay => <Seaside colors={colors} ground={stone}/>
+      :fields => <Fields colors={colors}/>
+      :rooftops => <Rooftops colors={colors}/>
       :shop => <Shop/>
       :parlor => <Room wall="#f5d9cf" outside={sky}/>
       :night => <Room wall="#8089b8" outside={navy}/>
@@ -23,8 +28,8 @@ pub view Backdrop(setting: Setting) {
   </g>
 }
 
-view Sky() {
-  <rect width={width} height={height} fill={sky}/>
+view Sky(colors: Palette) {
+  <rect width={width} height={height} fill={colors.sky}/>
   <path d="M14 42q4-16 20-12 11-16 27-2 18-2 18 14Z" fill={white}/>
 }
 
@@ -37,24 +42,24 @@ view Underwater() {
   }
 }
 
-view Seaside(ground: Literal) {
-  <Sky/>
-  <path d="M0 104H240v86H0Z" fill={sea}/>
+view Seaside(colors: Palette, ground: Literal) {
+  <Sky colors={colors}/>
+  <path d="M0 104H240v86H0Z" fill={colors.sea}/>
   <path d="M118 102V84l12 18ZM115 102V90l-8 12Z" fill={white}/>
   <path d="M-4 152q60-8 124 0t124-2v44H-4Z" fill={ground} stroke={white} stroke-width="4"/>
 }
 
-view Pier() {
-  <Sky/>
-  <path d="M0 96H240v94H0Z" fill={sea}/>
+view Pier(colors: Palette) {
+  <Sky colors={colors}/>
+  <path d="M0 96H240v94H0Z" fill={colors.sea}/>
   <path d="M112 112q6 6 12 0 6 6 12 0M112 176q6 6 12 0 6 6 12 0" stroke={white}/>
   <path d="M-4 {deck_y}H96v9H84v25h-9v-25H24v25h-9v-25H-4Z" fill={wood} stroke={paint.ink}/>
 }
 
-view Fields() {
-  <Sky/>
-  <path d="M0 110q70-36 140-6t100-10v96H0Z" fill="#9fc48d"/>
-  <path d="M0 140q120-26 240 0v50H0Z" fill={grass}/>
+view Fields(colors: Palette) {
+  <Sky colors={colors}/>
+  <path d="M0 110q70-36 140-6t100-10v96H0Z" fill={colors.hills}/>
+  <path d="M0 140q120-26 240 0v50H0Z" fill={colors.grass}/>
   <path
     d="M98 134v-18M112 133v-18M126 133v-18M140 134v-18M92 122h54"
     stroke={white}
@@ -62,8 +67,8 @@ view Fields() {
   />
 }
 
-view Rooftops() {
-  <Sky/>
+view Rooftops(colors: Palette) {
+  <Sky colors={colors}/>
   <path
     d="M0 140l24-20 24 20 26-26 26 26h10V104l10-34 10 34v36h16l24-22 24 22 24-18 22 18v50H0Z"
     fill="#a9c6d6"
