@@ -10,7 +10,7 @@ header {
 
 h2 { margin-right: auto }
 .date, .same { font: italic 700 1.1rem var(--serif); white-space: nowrap }
-.date { color: var(--red) }
+.date { margin-right: 0.3rem; color: var(--red) }
 .same { color: var(--faded) }
 
 /* On a phone the strip grows downward, so room is kept on the screen for the panels to come. */

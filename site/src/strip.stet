@@ -16,7 +16,12 @@ pub view Strip(story: Story) {
         <button class="small" on.click={game.skip_ahead()}>"Skip ahead"</button>
       }
     </header>
-    <Panels key={story.number} riddance={story.riddance} chain={story.chain} season={story.date?.season}>
+    <Panels
+      key={story.number}
+      riddance={story.riddance}
+      chain={story.chain}
+      season={story.date?.season}
+    >
       if game.tale.victory is not none {
         <Ending/>
       } else if not game.is_telling {
