@@ -1,5 +1,5 @@
 // The rules of one tale: the attempts to lose a ring, its returns, and the habits that are ended.
-import ./fate { cheapest_chain, cost_of, is_fates_choice, leads_home }
+import ./fate { cheapest_chain, cost_of, fate_has_one_choice, is_fates_choice, leads_home }
 import ./habits { Habit, is_kept, total_joy }
 import ./handovers { Handover }
 import ./seasons { Date, Season, date_after, is_asleep, is_away }
@@ -58,6 +58,23 @@ pub type Tale {
       open_handovers(@ended[..past.sacrifices_before], past.date?.season),
     )
   }
+  // A repeat, and nothing else, names the latest earlier attempt that wasn't one.
+  claim every at, past in @returns { (past.same_as is not none) == is_repeat(@returns, at) }
+  claim every at, past in @returns {
+    if past.same_as is some(number) {
+      1 <= number <= at
+        and @returns[number - 1].same_as is none
+        and (every between in number..at { @returns[between].same_as is not none })
+    }
+  }
+  // You're never told that two different stories are the same.
+  claim every past in @returns {
+    if past.same_as is some(number) {
+      @returns.get(number - 1) is some(first)
+        and first.riddance == past.riddance
+        and first.chain == past.chain
+    }
+  }
   // A tale that has been won has no way back that fate can afford.
   claim if @victory is some(riddance) {
     not can_come_back(@ring, riddance, @ended, @ring.date(@returns.size)?.season)
@@ -77,6 +94,14 @@ pub spec fn was_used(habit: Habit, history: [Return]) -> Bool {
   any past in history {
     any step in past.chain { step.habit == habit }
   }
+}
+
+// The same way and the same chain as the return before it, with no habit ended between the two.
+spec fn is_repeat(history: [Return], at: Int) -> Bool {
+  0 < at < history.size
+    and history[at].riddance == history[at - 1].riddance
+    and history[at].chain == history[at - 1].chain
+    and history[at].sacrifices_before == history[at - 1].sacrifices_before
 }
 
 spec fn avoids(chain: [Handover], habits: [Habit]) -> Bool {
@@ -174,12 +199,21 @@ pub fn Tale.attempt(edit self, riddance: Riddance) {
     latest.chain.last() is some(step) and step.habit is some(habit) and @can_give_up(habit)
   }
 
+  // With no seasons, the same way twice running is a repeat unless a habit was ended in between.
+  claim if not @ring.has_seasons
+      and (old @returns).last() is some(previous)
+      and previous.riddance == riddance
+      and previous.sacrifices_before == @ended.size {
+    @victory is none and @returns.last() is some(latest) and latest.same_as is not none
+  }
+
   claim @ended == old @ended and @ring == old @ring
 
   // Fate searches even for the same way twice running, since a new season may change its choice.
   if cheapest_chain(riddance.holder, open_handovers(@ended, @season())) is some(chain)
       and cost_of(chain) <= @ring.allowance {
     proof last_link_is_a_habit(chain, riddance, @ring)
+    proof fate_chooses_as_before(self, riddance, chain)
     same_as = @repeated_attempt(riddance, chain)
     @returns.push(Return {
       riddance,
@@ -199,6 +233,25 @@ fn Tale.repeated_attempt(self, riddance: Riddance, chain: [Handover]) -> Size? {
   if previous.riddance != riddance or previous.sacrifices_before != @ended.size { return none }
   if previous.chain != chain { return none }
   previous.same_as else @returns.size
+}
+
+// Without seasons, only a vow can change what's open, and fate has one choice among the same
+// chains.
+proof fn fate_chooses_as_before(tale: Tale, riddance: Riddance, chain: List<Handover>) {
+  require is_fates_choice(chain, riddance.holder, open_handovers(tale.ended, tale.season()))
+  claim if not tale.ring.has_seasons
+      and tale.returns.last() is some(previous)
+      and previous.riddance == riddance
+      and previous.sacrifices_before == tale.ended.size {
+    previous.chain == chain
+  }
+
+  if not tale.ring.has_seasons
+      and tale.returns.last() is some(previous)
+      and previous.riddance == riddance
+      and previous.sacrifices_before == tale.ended.size {
+    fate_has_one_choice(previous.chain, chain, riddance.holder, open_handovers(tale.ended, none))
+  }
 }
 
 // Sheer chance can only hand you the ring by a miracle, which fate can never afford.

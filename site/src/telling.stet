@@ -32,6 +32,11 @@ pub fn story_so_far(whole: Tale, steps: Size?) -> Story? {
   // A story keeps the date of its own attempt, though a return has moved the tale on.
   claim if result is some(story) { story.date == whole.ring.date(story.number - 1) }
 
+  // A story is marked as a repeat just as its return is, and a win never is.
+  claim if result is some(story) {
+    story.same_as == (if whole.victory is none { whole.returns.last()?.same_as } else { none })
+  }
+
   if whole.victory is some(riddance) {
     return Story {
       number: whole.returns.size + 1,
