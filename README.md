@@ -16,7 +16,7 @@ It's HTML and SVG, written in Stet, and needs Node 22.15 or later to build. Stet
 A repeat is a return by the same way and the same chain as the tale's previous attempt, with no habit ended between the two. It counts as a return like any other. Its whole strip is there at once, as after skipping, and its heading and diary entry name the latest earlier attempt that wasn't a repeat. Any other attempt is told a panel at a time.
 
 - **With the first three rings,** the same way with no habit ended is always a repeat.
-- **With the eternity ring, it's only a repeat if fate would choose that chain again in the new season.** The ticket that asked for repeats has the ring always come back as it did last time. But that could hand it to someone who's away, pass over a cheaper chain or the winner of a tie, deny you a win, and retell saved tales, so those rules come first. Such an attempt is a new story: it's told a panel at a time, its route is in the diary, and later repeats name it. The fourth throw off the pier is one, since the mackerel has gone south.
+- **With the eternity ring, it's only a repeat if fate would choose that chain again in the new season.** Always bringing the ring back as it came last time could hand it to someone who's away, pass over a cheaper chain or the winner of a tie, deny you a win, and retell saved tales, so those rules come first. Such an attempt is a new story: it's told a panel at a time, its route is in the diary, and later repeats name it. The fourth throw off the pier is one, since the mackerel has gone south.
 - **The second click of a double click does nothing on a choice.**
 
 ## The eternity ring
@@ -56,6 +56,7 @@ These are proved for every tale, however long, as it's replayed from a save. The
 - **The ring has one holder or resting place at each step.** A return starts where you left the ring, each handover takes it from where the last one put it, and the last gives it to you. Partway through the telling, it's with whoever hands it on next.
 - **Nobody and nowhere that's away in an attempt's season has the ring in that attempt,** whether it's a return or the win, and however much of it has been told. Until you win, a way is allowed just when its holder isn't away.
 - **The season moves on once for each return, and by no other move.** The eternity ring's tale starts, and starts over, in the spring of year 1, and the other tales never have a date. The story that's being told has its own attempt's date.
+- **A return is a repeat just when it has the way and the chain of the one before, with no habit ended between.** It names the latest earlier attempt that wasn't a repeat, which had that same way and chain. With the first three rings, the same way with no habit ended is always a repeat, and never a win. Every other rule here holds of repeats too, so each has its own number and takes a season.
 - **A score is the hearts of the habits that were ended,** and one more for each time that winter has turned to spring.
 - **You can end a habit just when you have it and a return has used it,** until you win.
 - **Every return has a link that you can break.** When the ring comes back, its last handover needs a habit that you can then end.
@@ -78,6 +79,8 @@ One claim, in app.stet, is about the page: **no control starts a tale over until
 - That the search ends, and that giving up what fate uses wins with every ring and riddance.
 - Adding up the habits' hearts. That 5, 10, 17 and 12 can be reached in play, and can't be beaten. That a saved best above 35, which is all the hearts that habits have, counts as none, except for the eternity ring.
 - That winning shows everything you sacrificed. One test ends all sixteen habits, and reads back each one's title, emblem, hearts and farewell.
+- That a repeat is there at once, and any other attempt is told a panel at a time. That a double click makes one attempt. What the heading and the diary say of a repeat, and that it counts in "Used in 3 returns".
+- That outdoor panels have the colors of their own attempt's season, and that the others keep theirs.
 - That the page stays in an attempt's season while it's told, and what it shows of the seasons: the almanac, the reasons on the choices, the dates, the weather, the signs, the sleeping markers and the lost years.
 - That the four tabs and the almanac fit without sideways scrolling, at widths from 320 to 1280.
 - That no caption or speech bubble speaks of a habit that its handover doesn't need. The tests look for a list of words for each habit, and for any new "you" or "your" in a panel of sheer chance. A paraphrase could get past both, so a checksum also fails at any rewording, until someone has read it.
