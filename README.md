@@ -48,13 +48,13 @@ Only the fourth tale has seasons. It begins in the spring of year 1, and so does
 
 ## The rules, and what's proved
 
-These are proved for every tale, however long, as it's replayed from a save. The claims are in fate.stet, seasons.stet, tale.stet, book.stet, telling.stet and game.stet.
+These are proved for every tale, however long, within the limits under "Where the proofs stop". A book is what's saved: each ring's moves, and its best score. The claims are in fate.stet, seasons.stet, tale.stet, book.stet, telling.stet and game.stet.
 
-- **Fate takes the cheapest chain.** No chain of open handovers costs less than the one that brings the ring back. A handover is open if it isn't asleep, and needs no habit or one that you have.
-- **A tie goes to the longer story.** If two chains are equally long too, fate looks at the handovers that they don't share, and passes over the chain with the one that's lowest in the table in handovers.stet. So from the vicar, the ring reaches Mother by Mrs. Pruitt and not by the stall, since `stall_to_mother` is the lowest of those four rows.
+- **Fate takes the cheapest chain.** No chain of open handovers costs less than the one that brings the ring back. A handover is open if it isn't asleep, and needs no habit or one that you have. It's asleep if its giver or taker is away. That no other handover sleeps is only tested.
+- **A tie goes to the longer story.** If two chains are equally long too, the table in handovers.stet decides. Of the handovers that they don't share, the lowest in the table rules its chain out. So from the vicar, the ring reaches Mother by Mrs. Pruitt and not by the stall, since `stall_to_mother` is the lowest of those four rows.
 - **You win just when no chain fits the allowance.** One that costs exactly the allowance fits.
 - **The ring has one holder or resting place at each step.** A return starts where you left the ring, each handover takes it from where the last one put it, and the last gives it to you. Partway through the telling, it's with whoever hands it on next.
-- **Nobody and nowhere that's away in an attempt's season has the ring in that attempt,** whether it's a return or the win, and however much of it has been told. Until you win, a way is allowed just when its holder isn't away.
+- **A holder who's away never has the ring,** at any step of a return or a win in that season. Until you win, you can choose any way whose holder isn't away.
 - **The season moves on once for each return, and by no other move.** The eternity ring's tale starts, and starts over, in the spring of year 1, and the other tales never have a date. The story that's being told has its own attempt's date.
 - **A return is a repeat just when it has the way and the chain of the one before, with no habit ended between.** It names the latest earlier attempt that wasn't a repeat, which had that same way and chain. With the first three rings, the same way with no habit ended is always a repeat, and never a win. Every other rule here holds of repeats too, so each has its own number and takes a season.
 - **A score is the hearts of the habits that were ended,** and one more for each time that winter has turned to spring.
@@ -62,17 +62,18 @@ These are proved for every tale, however long, as it's replayed from a save. The
 - **Every return has a link that you can break.** When the ring comes back, its last handover needs a habit that you can then end.
 - **An ended habit never appears in a later return.** No handover of a later return depends on it, and no run of moves brings it back, rewrites a return or undoes a win. Starting over begins a new tale, with all of your habits.
 - **Every move counts.** A move goes in the book just when the rules allow it, and the tale that's read back follows all of its moves in order, skipping only forbidden ones. The same moves can only tell one tale. Playing or starting over leaves the other rings alone.
-- **Turning to a ring changes no tale and no best,** from any ring to any other. That's proved of `turn_to`, which makes the change to the book. That the tabs and "Next" do nothing else to the save is only tested.
-- **Only a winning move changes a best,** to the lower of its score and the earlier best. A saved best that's below the ring's par of 5, 10, 17 or 12 counts as none.
+- **Turning to a ring changes no tale and no best.**
+- **Only a winning move changes a best,** to the lower of its score and the earlier best. A saved best that's below the ring's par of 5, 10, 17 or 12 counts as none. That a real best always counts, so that a worse win can't replace it, is only tested.
 - **The coin on a choice** is the cost of the cheapest open chain that's made of handovers from your returns. There's no coin if there's no such chain.
 
-One claim, in app.stet, is about the page: **no control starts a tale over until you've said yes to a question.** That it's the right question, and the right tale, is only tested.
+One claim, in app.stet, is about the page: **starting over waits until you've said yes to a question.** That it's the right question, and the right tale, is only tested.
 
 ### Where the proofs stop
 
-- They're about calls that return. `stet prove` lists that as an assumption about `Book.tale`.
+- They assume that replaying a tale finishes: fate's search ends, and no check fails at run time. `stet prove` lists that as an assumption about `Book.tale`.
 - They take the tables as given: the costs, the allowances, the pars, which habit a handover needs, which habit replaces which, and who's away when.
-- The rules' proofs run from a book in memory to the tale, the story so far and the ring's holder. They don't cover the browser's storage, the handlers in game.stet that pass on your moves and pace the telling, or any view. A handler can't reach a book's moves or bests, but no claim stops it from saving a whole new book.
+- They cover the book and the tales that are worked out from it. They don't cover saving it in the browser, passing on your clicks, pacing the telling, or anything that's drawn.
+- **So it isn't proved that your tales and bests are kept.** No claim stops a control from saving an empty book over yours, without asking. That the choices, the tabs and "Next" don't do so is only tested.
 
 ## What's only tested
 
