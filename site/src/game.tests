@@ -1,17 +1,8 @@
 import json
 import test_tabs { BrowserTab, css, open_blank_tab, wait }
-import ./playing { open_saved }
+import ./playing { open_saved, save_unheard, stored_book }
 
 with test_tabs
-
-fn stored_book(tab: BrowserTab) -> Book {
-  json.decode<Book>(tab.stored(:local, "book") else panic("a book has been saved"))
-}
-
-// A tab that's frozen, or in the back/forward cache, doesn't hear what another saves.
-fn save_unheard(tab: BrowserTab, book: Book) {
-  tab.store(:local, "book", json.encode(book), is_heard: false)
-}
 
 test "starting over in a tab that has missed a save doesn't erase another ring's tale" {
   tab = open_saved(:engagement, [:attempt(:off_pier)])

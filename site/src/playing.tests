@@ -16,6 +16,15 @@ pub fn open_saved(ring: Ring, moves: [Move]) -> BrowserTab {
   tab
 }
 
+pub fn stored_book(tab: BrowserTab) -> Book {
+  json.decode<Book>(tab.stored(:local, "book") else panic("a book has been saved"))
+}
+
+// A tab that's frozen, or in the back/forward cache, doesn't hear what another saves.
+pub fn save_unheard(tab: BrowserTab, book: Book) {
+  tab.store(:local, "book", json.encode(book), is_heard: false)
+}
+
 pub fn attempt(tab: BrowserTab, command: Str) {
   tab.click(command)
   tab.click("Skip ahead")
