@@ -1,5 +1,9 @@
+import random
 import test_tabs { BrowserTab, css, open_tab }
-import ./playing { attempt, give_up, save_unheard, stored_book }
+import ./book { Book, Move }
+import ./habits { Habit }
+import ./playing { attempt, give_up, open_saved, save_unheard, stored_book }
+import ./tale { Ring }
 
 with test_tabs
 
@@ -98,4 +102,129 @@ test "if no other tab has saved, the next save that works keeps the unsaved move
   tab.reload()
   expect diary(tab) == ["2. {pier}", "1. {pier}", "Resolved: Give up fish."]
   expect tab.texts(css(".route"))[0] == "Back for 7 coins: the seabed → the beach → the crab → me."
+}
+
+type Press = throw_it | vow(Habit) | begin_again | turn_to(Ring) | look
+
+// What the rules say of one tab. It's behind if there's been a save that it hasn't heard of.
+data TabModel {
+  book: Book,
+  has_unsaved_moves: Bool = false,
+  is_behind: Bool = false,
+  has_dropped: Bool = false,
+  was_refused: Bool = false,
+}
+
+data BrowserModel { saved: Book, tabs: List<TabModel>, is_full: Bool = false }
+
+fn TabModel.catch_up(edit self, saved: Book) {
+  self = TabModel { book: saved, has_dropped: @has_dropped or @has_unsaved_moves }
+}
+
+fn BrowserModel.press(edit self, at: Size, press: Press) {
+  var tab = @tabs[at]
+  shown = tab.book.tale()
+  if tab.is_behind { tab.catch_up(@saved) }
+  is_move = press is :throw_it | :vow(_) | :begin_again
+  tab.was_refused = is_move and tab.book.tale() != shown
+  if not tab.was_refused and press != :look {
+    match press {
+      :throw_it => tab.book.play(:attempt(:off_pier))
+      :vow(habit) => tab.book.play(:give_up(habit))
+      :begin_again => tab.book.start_over()
+      :turn_to(ring) => tab.book.ring = ring
+      :look => {}
+    }
+
+    if @is_full and tab.book != @saved {
+      tab.has_unsaved_moves = tab.has_unsaved_moves or is_move
+    } else {
+      tab.has_unsaved_moves = false
+      if tab.book != @saved { @tabs[1 - at].catch_up(tab.book) }
+      @saved = tab.book
+    }
+  }
+
+  @tabs[at] = tab
+}
+
+// A throw is listed twice, to make it likelier.
+fn presses_in(book: Book) -> List<Press> {
+  tale = book.tale()
+  other = if book.ring == :engagement { Ring.drowned } else { Ring.engagement }
+  var presses: List<Press> = [:look, :turn_to(other)]
+  if tale.victory is none { presses.extend([Press.throw_it, Press.throw_it]) }
+  if not tale.returns.is_empty() { presses.push(:begin_again) }
+  if Habit.all.first_where(it => tale.can_give_up(it)) is some(habit) { presses.push(:vow(habit)) }
+  presses
+}
+
+fn press_in_page(tab: BrowserTab, press: Press) {
+  match press {
+    :throw_it => {
+      tab.click(css(".choice[aria-label='{pier}']"))
+      if tab.count(css(".telling")) > 0 { tab.click(css(".telling header button")) }
+    }
+    :vow(habit) => tab.click(css(".room.{habit.name} .vow"))
+    :begin_again => {
+      tab.click(css(".diary header button"))
+      tab.click(css("dialog button", text: "Yes, start over"))
+    }
+    :turn_to(ring) => tab.click(css(".ring-label.ring-{ring.name}"))
+    :look => tab.click(css("h1"))
+  }
+}
+
+fn expect_shown(tab: BrowserTab, model: TabModel) {
+  tale = model.book.tale()
+  expect tab.count(css("main.ring-{tale.ring.name}")) == 1
+  expect tab.count(css(".entry")) == tale.returns.size
+  expect tab.texts(css(".resolution")).sorted()
+    == tale.ended.map(it => "Resolved: {it.vow}.").sorted()
+  expect tab.texts(css(".ring-label small")).map(text => text.contains("best"))
+    == Ring.all.map(ring => model.book.best(ring) is not none)
+  expect says(tab, dropped) == model.has_dropped and says(tab, refused) == model.was_refused
+}
+
+// Gerald's tale begins one throw from a win, so that a best is among what can be lost.
+test "however two tabs and full storage meet, the save and each tab are as the rules say" {
+  set_time_limit(120s)
+  var rng = random.new(each(0..6))
+  throw = Move.attempt(:off_pier)
+  near_win: List<Move> = [throw, :give_up(:fish), throw, :give_up(:swim), throw, :give_up(:walks)]
+  tabs = [open_saved(:engagement, near_win), open_tab("/")]
+  start = stored_book(tabs[0])
+  var model = BrowserModel { saved: start, tabs: List.filled(2, TabModel { book: start }) }
+  for step in 0..36 {
+    if step % 3 == 0 {
+      model.is_full = not model.is_full
+      for tab in tabs { tab.set_storage_full(model.is_full) }
+    }
+
+    // A third tab plays on in a tale of its own, and perhaps the open one. Only one tab hears it.
+    if not model.is_full and rng.below(3) == 0 {
+      ring = model.saved.ring
+      model.saved.ring = :heirloom
+      model.saved.play(throw)
+      model.saved.ring = ring
+      if rng.below(2) == 0 { model.saved.play(throw) }
+      frozen = rng.below(2)
+      save_unheard(tabs[frozen], model.saved)
+      model.tabs[frozen].is_behind = true
+      model.tabs[1 - frozen].catch_up(model.saved)
+    }
+
+    at = rng.below(2)
+    press = rng.choice(presses_in(model.tabs[at].book)) else panic("you can always look")
+    model.press(at, press)
+    press_in_page(tabs[at], press)
+    expect stored_book(tabs[0]) == model.saved
+    for number, tab in tabs {
+      if model.tabs[number].is_behind { continue }
+      expect_shown(tab, model.tabs[number])
+      for _ in 0..tab.count(css(".toast")) { tab.click(css(".toast:last-child button")) }
+      model.tabs[number].has_dropped = false
+      model.tabs[number].was_refused = false
+    }
+  }
 }
