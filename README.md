@@ -38,6 +38,13 @@ Only the fourth tale has seasons. It begins in the spring of year 1, and so does
 - **"Again" is offered once you've broken a link,** as with the other rings, and not for one that's only asleep.
 - **Your chimney is only named on the map while it's away,** above its sign, since markers have the room below it.
 
+## Saving
+
+Every move that the page shows is saved, or else you've been told that it isn't. No tab overwrites moves that another has saved.
+
+- **You can play on when a save fails.** If no other tab has saved, the next save that works keeps the unsaved moves too, even if you made room by clearing the browser's storage.
+- **If another tab saves first, what's saved wins.** This tab shows the saved tales as soon as it hears, and by your next press at the latest, and then saves as usual. It says that its unsaved moves were dropped, and that stays up until it's dismissed. Starting over counts as a move here, and turning to a ring doesn't.
+
 ## Known limits
 
 - **A damaged save is set aside whole.** One move that can't be read gives a fresh book and a warning, in place of all four tales and their bests. If you play on or turn to another ring, the old text is kept in the browser's storage as `book.unread`.
@@ -85,7 +92,7 @@ One claim, in app.stet, is about the page: **starting over waits until you've sa
 - That the page stays in an attempt's season while it's told, and what it shows of the seasons: the almanac, the reasons on the choices, the dates, the weather, the signs, the sleeping markers and the lost years.
 - That the four tabs and the almanac fit without sideways scrolling, at widths from 320 to 1280.
 - That no caption or speech bubble speaks of a habit that its handover doesn't need. The tests look for a list of words for each habit, and for any new "you" or "your" in a panel of sheer chance. A paraphrase could get past both, so a checksum also fails at any rewording, until someone has read it.
-- Saving, including a damaged save, full storage and two tabs.
+- Saving, including a damaged save. Random presses in two tabs, with storage that fills and saves that go unheard, are compared with a model of the rules under "Saving".
 - That a move or a fresh start only changes the tale that you were shown. If another tab has played on in it, or turned to another ring, yours is refused, and the page says so and catches up.
 - That no marker on the map covers a name, a holder's figure or another marker's cost, or is hidden by the ring at rest. Each marker has one place in every tale, so the tests try all 78, against the names and figures as Chromium draws them with motion reduced, and against the signs of those who are away in each season. The names have room for a wider font than the one that's tested. Markers may cover scenery, and threads may cross anything.
 - That the zoom buttons cover no figure, name, marker or resting ring while the whole town is in view, at sixteen widths from 320 up. They're below a small map, and in the corner of a large one.
@@ -103,6 +110,7 @@ It's all in site/src.
 |-|-|
 | town, habits, handovers, seasons | The town and its calendar, as tables |
 | fate, tale, par, book | The search, the rules, the best scores and what's saved |
+| saving | Keeping the book in the browser, and giving way to other tabs |
 | telling, game | The story so far, and the page's state and pacing |
 | script, staging, art/ | The words and the drawings |
 | app and the rest | The views, with their style sheets beside them |

@@ -178,6 +178,11 @@ pub fn Book.start_over(edit self) {
   @moves[@ring] = []
 }
 
+// Whether the two books differ only in which ring is open, if at all.
+pub fn Book.has_same_tales(self, other: Book) -> Bool {
+  @moves == other.moves and @bests == other.bests
+}
+
 spec fn leaves_other_tales(was: Book, now: Book) -> Bool {
   now.ring == was.ring
     and (every ring: Ring {

@@ -1,10 +1,10 @@
 // The page's state: the saved book, and how much of the latest attempt has been told.
-import storage
 import widgets/dialog
 import widgets/toasts
 import ./book { Book, Move, keeps_every_tale }
 import ./habits { Habit }
 import ./handovers { Handover }
+import ./saving { saved_book }
 import ./script
 import ./tale as rules { Ring, Tale }
 import ./telling { holder_in, story_so_far }
@@ -13,8 +13,8 @@ import ./town { Riddance }
 const searching_time = 1800ms
 const panel_time = 1500ms
 
-live saved = storage.slot("book", Book(), on.outside_change: finish_telling())
-live whole_tale = @saved.value.tale()
+live saved = saved_book(on.outside_change: finish_telling())
+live whole_tale = @saved.book.tale()
 pub live is_save_unreadable = @saved.is_unreadable
 
 // How many of the latest attempt's handovers have been told, or none if they all have.
@@ -27,7 +27,7 @@ pub live is_telling = @steps_told is not none
 pub live is_searching = @steps_told == 0
 
 // The tale leaves out an attempt that's still being told, so that nothing gives away its ending.
-pub live tale = if @is_telling { @saved.value.tale_before_last_move() } else { @whole_tale }
+pub live tale = if @is_telling { @saved.book.tale_before_last_move() } else { @whole_tale }
 
 pub live story = story_so_far(@whole_tale, @steps_told)
 pub live holder = holder_in(@story)
@@ -38,7 +38,7 @@ pub live seen = Handover.all.filter(
 )
 
 pub fn best(ring: Ring) -> Int? {
-  if @is_telling { @book_before.best(ring) } else { @saved.value.best(ring) }
+  if @is_telling { @book_before.best(ring) } else { @saved.book.best(ring) }
 }
 
 // Another tab may have saved since the player was shown this tale, even without this one hearing.
@@ -46,6 +46,7 @@ pub fn best(ring: Ring) -> Int? {
 fn change_tale(shown: Tale, change: pure fn(edit Book)) -> Bool {
   is_made = @saved.change(book => {
     if book.tale() != shown { return false }
+    @book_before = book
     change(edit book)
     true
   })
@@ -61,10 +62,7 @@ fn play(move: Move) -> Bool { change_tale(@whole_tale, (edit book) => book.play(
 
 // The move is saved before it's told, so leaving the page is no way to cheat fate.
 pub fn attempt(riddance: Riddance) {
-  if @is_telling { return }
-
-  @book_before = @saved.value
-  if not play(:attempt(riddance)) { return }
+  if @is_telling or not play(:attempt(riddance)) { return }
 
   if @story?.same_as is none { tell() } else { skip_ahead() }
 }
@@ -111,7 +109,11 @@ fn turn_to(edit book: Book, ring: Ring) {
 
 pub fn open_tale(ring: Ring) {
   finish_telling()
-  @saved.change(book => turn_to(edit book, ring))
+  _ = @saved.change(book => {
+    turn_to(edit book, ring)
+    true
+  })
+
   Window.scroll_into_view("masthead")
 }
 

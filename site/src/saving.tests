@@ -2,7 +2,7 @@ import random
 import test_tabs { BrowserTab, css, open_tab }
 import ./book { Book, Move }
 import ./habits { Habit }
-import ./playing { attempt, give_up, open_saved, save_unheard, stored_book }
+import ./playing { attempt, give_up, open_saved, save_unheard, shut_out_the_sea, stored_book }
 import ./tale { Ring }
 
 with test_tabs
@@ -227,4 +227,50 @@ test "however two tabs and full storage meet, the save and each tab are as the r
       model.tabs[number].was_refused = false
     }
   }
+}
+
+test "clearing the storage to make room doesn't drop the unsaved moves" {
+  tab = open_with_unsaved_vow()
+  tab.set_storage_full(false)
+  tab.store(:local, "book", none, is_heard: each(true, false))
+  attempt(tab, pier)
+  expect not says(tab, dropped)
+  tab.reload()
+  expect diary(tab) == ["2. {pier}", "1. {pier}", "Resolved: Give up fish."]
+}
+
+test "a dropped best isn't shown again while the next attempt is told" {
+  tab = open_tab("/")
+  shut_out_the_sea(tab)
+  var book = stored_book(tab)
+  tab.set_storage_full(true)
+  attempt(tab, pier)
+  tab.click("Next: Aunt Maud's ring")
+  expect tab.texts(css(".ring-label small"))[0] == "Fate has 7 · best 5 ♥"
+  book.ring = :heirloom
+  save_unheard(tab, book)
+  tab.click(gull)
+  expect says(tab, dropped) and tab.is_visible("Skip ahead")
+  expect tab.texts(css(".ring-label small"))[0] == "Fate has 7 coins"
+}
+
+test "a damaged save that meets unsaved moves is reported, and is still kept aside" {
+  tab = open_with_unsaved_vow()
+  tab.set_storage_full(false)
+  tab.store(:local, "book", "onion", is_heard: each(true, false))
+  tab.click(css("h1"))
+  expect says(tab, dropped) and tab.count(css(".unreadable")) == 1
+  expect tab.stored(:local, "book") == "onion"
+  attempt(tab, gull)
+  expect tab.stored(:local, "book.unread") == "onion"
+
+  // An open tab goes on from the last save that it could read.
+  expect diary(tab) == ["2. {gull}", "1. {pier}"]
+}
+
+test "a damaged save that the tab hasn't heard of is kept aside too" {
+  tab = open_saved(:engagement, [:attempt(:off_pier)])
+  tab.store(:local, "book", "onion", is_heard: false)
+  attempt(tab, gull)
+  expect tab.stored(:local, "book.unread") == "onion"
 }
