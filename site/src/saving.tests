@@ -104,6 +104,24 @@ test "if no other tab has saved, the next save that works keeps the unsaved move
   expect tab.texts(css(".route"))[0] == "Back for 7 coins: the seabed → the beach → the crab → me."
 }
 
+test "every save that fails warns again, wherever the page is scrolled, up to a win" {
+  set_time_limit(120s)
+  (width, height) = each((1280, 800), (390, 664))
+  tab = open_with_unsaved_vow()
+  tab.resize(width, height)
+  dismiss_warning(tab)
+  for vow in ["", "Give up swimming", "", "Give up walking", ""] {
+    if vow == "" { attempt(tab, pier) } else { give_up(tab, vow) }
+    expect says(tab, warning)
+    box = tab.bounding_box(css("#notices"))
+    expect 0.0 <= box.y and box.y + box.height <= F64(height)
+    dismiss_warning(tab)
+  }
+
+  expect tab.texts(css("#story h2")) == ["Attempt 4: {pier}"]
+  expect tab.texts(css(".verdict")) == ["You gave up 5 hearts. It can't be done for less."]
+}
+
 type Press = throw_it | vow(Habit) | begin_again | turn_to(Ring) | look
 
 // What the rules say of one tab. It's behind if there's been a save that it hasn't heard of.
