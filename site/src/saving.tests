@@ -129,6 +129,7 @@ data TabModel {
   book: Book,
   has_unsaved_moves: Bool = false,
   is_behind: Bool = false,
+  is_warning: Bool = false,
   has_dropped: Bool = false,
   was_refused: Bool = false,
 }
@@ -154,7 +155,8 @@ fn BrowserModel.press(edit self, at: Size, press: Press) {
       :look => {}
     }
 
-    if @is_full and tab.book != @saved {
+    tab.is_warning = @is_full and tab.book != @saved
+    if tab.is_warning {
       tab.has_unsaved_moves = tab.has_unsaved_moves or is_move
     } else {
       tab.has_unsaved_moves = false
@@ -201,6 +203,7 @@ fn expect_shown(tab: BrowserTab, model: TabModel) {
     == tale.ended.map(it => "Resolved: {it.vow}.").sorted()
   expect tab.texts(css(".ring-label small")).map(text => text.contains("best"))
     == Ring.all.map(ring => model.book.best(ring) is not none)
+  expect says(tab, warning) == model.is_warning
   expect says(tab, dropped) == model.has_dropped and says(tab, refused) == model.was_refused
 }
 
@@ -238,11 +241,16 @@ test "however two tabs and full storage meet, the save and each tab are as the r
     press_in_page(tabs[at], press)
     expect stored_book(tabs[0]) == model.saved
     for number, tab in tabs {
-      if model.tabs[number].is_behind { continue }
-      expect_shown(tab, model.tabs[number])
-      for _ in 0..tab.count(css(".toast")) { tab.click(css(".toast:last-child button")) }
-      model.tabs[number].has_dropped = false
-      model.tabs[number].was_refused = false
+      edit expected = model.tabs[number]
+      if expected.is_behind { continue }
+      expect_shown(tab, expected)
+
+      // A warning is sometimes left up, to see that it goes by itself.
+      if expected.has_dropped or expected.was_refused or rng.below(2) == 0 {
+        if expected.is_warning { dismiss_warning(tab) }
+        for _ in 0..tab.count(css(".toast")) { tab.click(css(".toast:last-child button")) }
+        expected = TabModel { book: expected.book, has_unsaved_moves: expected.has_unsaved_moves }
+      }
     }
   }
 }
