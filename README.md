@@ -42,7 +42,8 @@ Only the fourth tale has seasons. It begins in the spring of year 1, and so does
 
 Every move that the page shows is saved, or else you've been told that it isn't. No tab overwrites moves that another has saved.
 
-- **You can play on when a save fails.** If no other tab has saved, the next save that works keeps the unsaved moves too, even if you made room by clearing the browser's storage.
+- **Every save that fails leaves a warning on the screen,** even if the last one was dismissed. It goes when a save works, or when this tab gives way to another's save. Its "Retry" saves without making a move, as you'd need to after a win.
+- **You can play on meanwhile.** If no other tab has saved, the next save that works keeps the unsaved moves too, even if you made room by clearing the browser's storage.
 - **If another tab saves first, what's saved wins.** This tab shows the saved tales as soon as it hears, and by your next press at the latest, and then saves as usual. It says that its unsaved moves were dropped, and that stays up until it's dismissed. Starting over counts as a move here, and turning to a ring doesn't.
 
 ## Known limits

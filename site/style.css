@@ -60,6 +60,19 @@ button.small:disabled { opacity: 0.5 }
 .toast { background: var(--ink); color: var(--white); font: italic 1.15rem/1.25 var(--serif) }
 .toast button { color: inherit }
 
+/* A warning stays up during play, so it's small. It's first, so no farewell pushes it out of sight. */
+.toasts:popover-open { display: grid; grid-template-columns: minmax(0, 1fr) }
+
+.toast[data-kind=warning] {
+  order: -1;
+  gap: 0.4rem;
+  padding: 0.4rem 0.25rem 0.4rem 0.6rem;
+  background: var(--red);
+  font: 0.85rem/1.2 var(--font-sans);
+}
+
+.toast button:not(.toast-dismiss) { padding-inline: 0.4rem; background: var(--white); color: var(--ink) }
+
 /* Every drawing is outlined with the same pen. */
 .ink {
   display: block;

@@ -14,7 +14,7 @@ data Unsaved { book: Book, has_moves: Bool }
 pub helper saved_book(on.outside_change) {
   // A slot whose save has failed stops following the storage, so the one that's read never saves.
   live reader = storage.slot(book_key, Book())
-  live writer = storage.slot(book_key, Book())
+  live writer = storage.slot(book_key, Book(), shows_notice: false)
   live other_tabs = storage.watch(book_key, on.outside_change: catch_up())
 
   // The save that `book` goes on from.
@@ -44,6 +44,7 @@ pub helper saved_book(on.outside_change) {
     }
 
     @unsaved = none
+    warn.stop()
     on.outside_change()
   }
 
@@ -58,6 +59,17 @@ pub helper saved_book(on.outside_change) {
     @unsaved = if @writer.has_failed { Unsaved { book: changed, has_moves } } else { none }
     @known_text = Storage.get(:local, book_key)
     @reader.read_again()
+    if @unsaved is none { warn.stop() } else { warn() }
     true
+  }
+
+  // The toast goes when this is stopped. After a win, there's no next move to save it with.
+  action warn() {
+    restart if running
+
+    warning = "Your changes couldn't be saved on this device."
+    if await toasts.show_with_button(warning, "Retry", kind: :warning, duration: 0s) {
+      _ = change(_ => true)
+    }
   }
 }

@@ -1,5 +1,5 @@
 import random
-import test_tabs { BrowserTab, css, open_tab }
+import test_tabs { BrowserTab, css, open_tab, wait }
 import ./book { Book, Move }
 import ./habits { Habit }
 import ./playing { attempt, give_up, open_saved, save_unheard, shut_out_the_sea, stored_book }
@@ -14,12 +14,12 @@ const dropped = "unsaved moves were dropped"
 const refused = "The story has moved on in another tab, so that wasn't done."
 
 fn says(tab: BrowserTab, words: Str) -> Bool {
-  tab.texts(css(".toast, #notices")).any(text => text.contains(words))
+  tab.texts(css(".toast")).any(text => text.contains(words))
 }
 
 fn dismiss_warning(tab: BrowserTab) {
   expect says(tab, warning)
-  tab.click(css("#notices button"))
+  tab.click(css(".toast:has(button + button) [aria-label=Dismiss]"))
   expect not says(tab, warning)
 }
 
@@ -113,13 +113,36 @@ test "every save that fails warns again, wherever the page is scrolled, up to a 
   for vow in ["", "Give up swimming", "", "Give up walking", ""] {
     if vow == "" { attempt(tab, pier) } else { give_up(tab, vow) }
     expect says(tab, warning)
-    box = tab.bounding_box(css("#notices"))
+    box = tab.bounding_box(css(".toast", showing: warning))
     expect 0.0 <= box.y and box.y + box.height <= F64(height)
     dismiss_warning(tab)
   }
 
   expect tab.texts(css("#story h2")) == ["Attempt 4: {pier}"]
   expect tab.texts(css(".verdict")) == ["You gave up 5 hearts. It can't be done for less."]
+}
+
+test "farewells don't push the warning off a small screen" {
+  tab = open_saved(:drowned, [:attempt(:off_pier), :attempt(:at_gull)])
+  tab.set_storage_full(true)
+  for habit in ["fish", "buns", "tea"] { tab.click(css(".room.{habit} .vow")) }
+
+  tab.resize(320, 240)
+  box = tab.bounding_box(css(".toast", showing: warning))
+  expect tab.count(css(".toast")) == 4 and 0.0 <= box.y and box.y + box.height <= 240.0
+}
+
+test "the warning's button saves a win that no later move would" {
+  tab = open_tab("/")
+  shut_out_the_sea(tab)
+  tab.set_storage_full(true)
+  attempt(tab, pier)
+  tab.click("Retry")
+  wait(10m)
+  expect tab.count(css(".toast"), showing: warning) == 1
+  tab.set_storage_full(false)
+  tab.click("Retry")
+  expect not says(tab, warning) and stored_book(tab).best(:engagement) == 5
 }
 
 type Press = throw_it | vow(Habit) | begin_again | turn_to(Ring) | look
