@@ -1,0 +1,93 @@
+import test_tabs { BoundingBox, BrowserTab, css, wait }
+import ./book { Move }
+import ./playing { open_saved }
+
+with test_tabs
+
+const pier = "Throw it off the pier"
+const vicar = "Give it to the vicar"
+
+// After these moves, the eternity ring takes eight panels to come back from the vicar.
+const before_long_return: List<Move> = [
+  :attempt(:off_pier), :attempt(:at_gull), :give_up(:buns), :attempt(:at_gull), :give_up(:letters),
+  :attempt(:down_well), :give_up(:tea), :attempt(:to_pawnbroker), :give_up(:choir),
+  :attempt(:at_stall), :give_up(:bargains), :attempt(:at_stall), :give_up(:lunch),
+]
+
+fn is_on_screen(box: BoundingBox, width: Int, height: Int) -> Bool {
+  0.0 <= box.x
+    and box.x + box.width <= F64(width)
+    and 0.0 <= box.y
+    and box.y + box.height <= F64(height)
+}
+
+fn scrolled(tab: BrowserTab) -> F64 { -tab.bounding_box(css("html")).y }
+
+// Waits until just before the next panel is due, and gives the box of the one with this number.
+fn watch_panel(tab: BrowserTab, number: Int) -> BoundingBox {
+  wait(if number == 1 { 1700ms } else { 1500ms })
+  expect tab.count(css(".panel")) == number
+  tab.bounding_box(css(".panel:last-child"))
+}
+
+fn expect_each_in_view(tab: BrowserTab, panels: Int, width: Int, height: Int) {
+  for number in 1..=panels {
+    panel = watch_panel(tab, number)
+    skip = tab.bounding_box("Skip ahead")
+    expect is_on_screen(panel, width, height) and is_on_screen(skip, width, height)
+    expect not skip.overlaps(panel)
+  }
+
+  wait(200ms)
+  expect not tab.is_visible("Skip ahead")
+}
+
+test "a phone shows each of five panels as it's told, and Skip ahead" {
+  set_time_limit(120s)
+  (width, height) = each((390, 664), (320, 568), (664, 390))
+  tab = open_saved(:engagement, [])
+  tab.resize(width, height)
+  tab.click(pier)
+  expect_each_in_view(tab, 5, width, height)
+}
+
+test "a phone shows each of eight panels as it's told" {
+  set_time_limit(120s)
+  tab = open_saved(:eternity, before_long_return)
+  tab.resize(390, 664)
+  tab.click(vicar)
+  expect_each_in_view(tab, 8, 390, 664)
+  expect tab.texts(css("#story h2")) == ["Attempt 8: {vicar} Winter, year 2"]
+  route = tab.texts(css(".route"))[0]
+  expect route.starts_with("Back for 12 coins:") and route.ends_with("your cat → me.")
+}
+
+test "a laptop's page doesn't move between the first panel and the fifth" {
+  set_time_limit(120s)
+  tab = open_saved(:engagement, [])
+  tab.resize(1280, 800)
+  tab.click(pier)
+  start = scrolled(tab)
+  for number in 1..=5 {
+    expect is_on_screen(watch_panel(tab, number), 1280, 800) and scrolled(tab) == start
+  }
+}
+
+test "if you scroll up to the map, the page stays there until the telling ends" {
+  set_time_limit(120s)
+  tab = open_saved(:engagement, [])
+  tab.resize(390, 664)
+  tab.click(pier)
+  for number in 1..=2 { _ = watch_panel(tab, number) }
+
+  tab.scroll_by(css(".panel:first-child"), 0.0, tab.bounding_box(css(".map")).y - 50.0)
+  place = scrolled(tab)
+  expect is_on_screen(tab.bounding_box(css(".map")), 390, 664)
+  for number in 3..=5 {
+    _ = watch_panel(tab, number)
+    expect scrolled(tab) == place and is_on_screen(tab.bounding_box("Skip ahead"), 390, 664)
+  }
+
+  wait(200ms)
+  expect is_on_screen(tab.bounding_box(css(".lesson")), 390, 664)
+}
