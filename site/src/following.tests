@@ -1,6 +1,6 @@
 import test_tabs { BoundingBox, BrowserTab, css, wait }
 import ./book { Move }
-import ./playing { open_saved }
+import ./playing { attempt, open_saved }
 
 with test_tabs
 
@@ -90,4 +90,39 @@ test "if you scroll up to the map, the page stays there until the telling ends" 
 
   wait(200ms)
   expect is_on_screen(tab.bounding_box(css(".lesson")), 390, 664)
+}
+
+// Narrow screens stand in for large type, and short ones have no room for a panel and the button.
+const screens = [
+  (213, 378), (320, 260), (360, 640), (443, 260), (568, 320), (600, 360), (664, 300), (768, 1024),
+  (844, 390), (820, 500), (1024, 600), (1366, 400),
+]
+
+test "on any screen, a panel shows all that it can, and the page only moves if it has to" {
+  set_time_limit(120s)
+  (width, height) = screens[each(0..screens.size)]
+  tab = open_saved(:eternity, before_long_return)
+  tab.resize(width, height)
+  tab.click(vicar)
+  for number in 1..=8 {
+    before = scrolled(tab)
+    panel = watch_panel(tab, number)
+    expect is_on_screen(panel, width, height)
+      or (panel.height > F64(height) and 0.0 <= panel.y < 2.0)
+    moved = scrolled(tab) - before
+    if is_on_screen(BoundingBox { ..panel, y: panel.y + moved }, width, height) {
+      expect moved == 0.0
+    }
+
+    skip = tab.bounding_box("Skip ahead")
+    expect is_on_screen(skip, width, height) and not skip.overlaps(panel)
+  }
+
+  // It comes to rest where it would have with no panel to follow.
+  wait(200ms)
+  rest = scrolled(tab)
+  unfollowed = open_saved(:eternity, before_long_return)
+  unfollowed.resize(width, height)
+  attempt(unfollowed, vicar)
+  expect scrolled(unfollowed) == rest
 }
