@@ -38,6 +38,13 @@ Only the fourth tale has seasons. It begins in the spring of year 1, and so does
 - **"Again" is offered once you've broken a link,** as with the other rings, and not for one that's only asleep.
 - **Your chimney is only named on the map while it's away,** above its sign, since markers have the room below it.
 
+## Following a story
+
+Each panel comes wholly into view as it's told, or its top if it's taller than the screen. The page stays still if the panel is in view already.
+
+- **If you scroll by hand, the page is yours until that telling ends.** It then comes to rest on the last panel or the ending, as it does otherwise.
+- **"Skip ahead" stays on the screen.** On a large one it's in the strip's header, or at the edge nearest to that. On a small one it's in a bottom corner, and changes corners if it would cover the panel that's being told.
+
 ## Saving
 
 Every move that the page shows is saved, or else you've been told that it isn't. No tab overwrites moves that another has saved.
@@ -89,6 +96,7 @@ One claim, in app.stet, is about the page: **starting over waits until you've sa
 - Adding up the habits' hearts. That 5, 10, 17 and 12 can be reached in play, and can't be beaten. That a saved best above 35, which is all the hearts that habits have, counts as none, except for the eternity ring.
 - That winning shows everything you sacrificed. One test ends all sixteen habits, and reads back each one's title, emblem, hearts and farewell.
 - That a repeat is there at once, and any other attempt is told a panel at a time. That a double click makes one attempt. What the heading and the diary say of a repeat, and that it counts in "Used in 3 returns".
+- That each panel comes into view as it's told, clear of "Skip ahead", on some fifteen sizes of screen. That scrolling by hand stops this, and that it doesn't change where the page comes to rest.
 - That outdoor panels have the colors of their own attempt's season, and that the others keep theirs.
 - That the page stays in an attempt's season while it's told, and what it shows of the seasons: the almanac, the reasons on the choices, the dates, the weather, the signs, the sleeping markers and the lost years.
 - That the four tabs and the almanac fit without sideways scrolling, at widths from 320 to 1280.
@@ -112,7 +120,7 @@ It's all in site/src.
 | town, habits, handovers, seasons | The town and its calendar, as tables |
 | fate, tale, par, book | The search, the rules, the best scores and what's saved |
 | saving | Keeping the book in the browser, and giving way to other tabs |
-| telling, game | The story so far, and the page's state and pacing |
+| telling, game, following | The story so far, and the page's state, pacing and scrolling |
 | script, staging, art/ | The words and the drawings |
 | app and the rest | The views, with their style sheets beside them |
 

@@ -1,6 +1,6 @@
 import test_tabs { BoundingBox, BrowserTab, css, wait }
 import ./book { Move }
-import ./playing { attempt, open_saved }
+import ./playing { attempt, give_up, open_saved }
 
 with test_tabs
 
@@ -125,4 +125,59 @@ test "on any screen, a panel shows all that it can, and the page only moves if i
   unfollowed.resize(width, height)
   attempt(unfollowed, vicar)
   expect scrolled(unfollowed) == rest
+}
+
+test "on a large screen too, Skip ahead stays in view wherever you scroll" {
+  tab = open_saved(:engagement, [])
+  tab.resize(820, 500)
+  tab.click(pier)
+  tab.scroll_by(css(".panel"), 0.0, each(-5000.0, 5000.0))
+  expect not is_on_screen(tab.bounding_box(css("#story h2")), 820, 500)
+  expect is_on_screen(tab.bounding_box("Skip ahead"), 820, 500)
+}
+
+test "a swipe stops the following for that telling alone" {
+  set_time_limit(120s)
+  tab = open_saved(:engagement, [])
+  tab.resize(320, 568)
+  tab.click(pier)
+  tab.finger_down(css(".panel"), 50.0, 50.0)
+  tab.finger_move(css(".panel"), 50.0, 150.0)
+  tab.finger_up()
+  place = scrolled(tab)
+  wait(7s)
+  expect tab.count(css(".panel")) == 5 and scrolled(tab) == place
+  wait(1s)
+  give_up(tab, "Give up fish")
+  tab.click("Throw it again")
+  expect_each_in_view(tab, 4, 320, 568)
+}
+
+test "turning the phone doesn't stop the following" {
+  set_time_limit(120s)
+  tab = open_saved(:engagement, [])
+  tab.resize(390, 664)
+  tab.click(pier)
+  _ = watch_panel(tab, 1)
+  tab.resize(664, 390)
+  for number in 2..=5 { expect is_on_screen(watch_panel(tab, number), 664, 390) }
+}
+
+test "skipping halfway, or hiding the tab, ends in the same place at the same pace" {
+  set_time_limit(120s)
+  var rests = List<F64>()
+  for (is_hidden, time) in [(false, 0s), (false, 7s), (true, 7900ms)] {
+    tab = open_saved(:engagement, [])
+    tab.resize(320, 568)
+    tab.click(pier)
+    if is_hidden { tab.hide() }
+    wait(time)
+    if not is_hidden { tab.click("Skip ahead") }
+    expect tab.count(css(".lesson")) == 1
+    tab.show()
+    rests.push(scrolled(tab))
+    tab.close()
+  }
+
+  expect rests == List.filled(3, rests[0])
 }

@@ -2,6 +2,7 @@
 import widgets/dialog
 import widgets/toasts
 import ./book { Book, Move, keeps_every_tale }
+import ./following
 import ./habits { Habit }
 import ./handovers { Handover }
 import ./saving { saved_book }
@@ -75,13 +76,18 @@ action tell() {
   await next_draw()
   Window.focus("story-title")
   Window.scroll_into_view("story")
+  await following.begin()
   await sleep(searching_time)
   steps = story_so_far(@whole_tale, none)?.chain.size else 0
   for step in 1..=steps {
+    following.stop_if_scrolled()
     @steps_told = step
+    await next_draw()
+    following.show_latest_panel()
     await sleep(panel_time)
   }
 
+  following.go_back()
   show_outcome()
 }
 
@@ -91,6 +97,7 @@ fn show_outcome() {
 }
 
 pub fn skip_ahead() {
+  following.go_back()
   finish_telling()
   Window.focus("story-title")
   show_outcome()
@@ -131,5 +138,6 @@ pub action ask_to_start_over() {
 
 fn finish_telling() {
   tell.stop()
+  following.stop()
   @steps_told = none
 }

@@ -14,8 +14,8 @@ const taker_x = 190
 const ground_y = 178
 
 // The riddance, and then a panel for each handover. The children are any panels that follow those.
-pub view Panels(riddance: Riddance, chain: [Handover], season: Season?, children: view()) {
-  <ol class="panels">
+pub view Panels(riddance: Riddance, chain: [Handover], season: Season?, children: view(), ...ol) {
+  <ol class="panels" ...>
     <Panel caption={riddance.caption()}>
       // You stay dry, even when the ring doesn't.
       setting = if riddance == :off_pier { Setting.pier } else { haunt(riddance.holder) }

@@ -18,6 +18,20 @@ h2 { margin-right: auto }
   .telling { align-content: start; min-height: 90dvh }
 }
 
+/* A browser scrolls by whole pixels, and might leave a sliver of the first panel out. */
+section :global(#panels) { scroll-margin: 1px }
+
+/* The button keeps its place while that's on the screen. Its margins let it stick far beyond it. */
+.skip { display: flex; align-items: center; height: 1.625rem }
+#skip { position: sticky; z-index: 1; inset-block: 0.4rem; margin-block: -1000vh }
+
+/* On a small screen, the top is needed for tall panels and for the toasts. */
+@media (width < 50rem) or (height < 30rem) {
+  .skip { display: contents }
+  #skip { position: fixed; inset: auto 0.75rem 0.4rem auto; margin: 0 }
+  #skip.aside { inset-inline: 0.75rem auto }
+}
+
 .account {
   display: flex;
   flex-wrap: wrap;

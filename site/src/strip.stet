@@ -1,6 +1,7 @@
 // The comic strip that tells an attempt, with the account of what fate spent on it.
 import ./ending { Ending, NearMiss }
 import ./fate { cost_of }
+import ./following
 import ./game
 import ./lesson { Lesson }
 import ./panels { Panels }
@@ -13,10 +14,20 @@ pub view Strip(story: Story) {
       <h2 id="story-title" tabindex="-1"><Heading story={story}/></h2>
       <Account spent={cost_of(story.chain)}/>
       if game.is_telling {
-        <button class="small" on.click={game.skip_ahead()}>"Skip ahead"</button>
+        <div class="skip">
+          <button
+            id="skip"
+            class="small"
+            class.aside={following.is_skip_aside}
+            on.click={game.skip_ahead()}
+          >
+            "Skip ahead"
+          </button>
+        </div>
       }
     </header>
     <Panels
+      id="panels"
       key={story.number}
       riddance={story.riddance}
       chain={story.chain}
