@@ -127,3 +127,13 @@ test "a repeat keeps its date and resolutions, and a new season's route is given
   tab.click("2. Bury it in the churchyard")
   expect tab.texts(css("dialog h2")) == ["Attempt 2: Bury it in the churchyard Summer, year 1"]
 }
+
+test "in winter, the cheapest way back from a sailor is still by the post" {
+  moves: List<Move> = [
+    :attempt(:off_pier), :attempt(:to_sailor), :give_up(:quiz), :attempt(:off_pier),
+  ]
+  tab = open_saved(:eternity, moves)
+  attempt(tab, "Sell it to a sailor")
+  expect tab.texts(css("#story h2")) == ["Attempt 4: Sell it to a sailor Winter, year 1"]
+  expect tab.texts(css(".route"))[0] == "Back for 5 coins: Sailor Ivo → Postie Winnie → me."
+}
