@@ -63,9 +63,10 @@ Every move that the page shows is saved, or else you've been told that it isn't.
 
 ## The rules, and what's proved
 
-These are proved for every tale, however long, within the limits under "Where the proofs stop". A book is what's saved: each ring's moves, and its best score. The claims are in fate.stet, seasons.stet, tale.stet, book.stet, telling.stet and game.stet.
+These are proved for every tale, however long, within the limits under "Where the proofs stop". A book is what's saved: each ring's moves, and its best score. The claims are in fate.stet, seasons.stet, tale.stet, book.stet, telling.stet, game.stet and town_map.stet.
 
-- **Fate takes the cheapest chain.** No chain of open handovers costs less than the one that brings the ring back. A handover is open if it isn't asleep, and needs no habit or one that you have. It's asleep if its giver or taker is away. That no other handover sleeps is only tested.
+- **Fate takes the cheapest chain.** No chain of open handovers costs less than the one that brings the ring back. A handover is open if it isn't asleep, and needs no habit or one that you have.
+- **A handover sleeps just when its giver or its taker is away,** for every handover in every season. The map goes by the same rule, though drawing its markers is only tested.
 - **A tie goes to the longer story.** If two chains are equally long too, the table in handovers.stet decides. Of the handovers that they don't share, the lowest in the table rules its chain out. So from the vicar, the ring reaches Mother by Mrs. Pruitt and not by the stall, since `stall_to_mother` is the lowest of those four rows.
 - **You win just when no chain fits the allowance.** One that costs exactly the allowance fits.
 - **The ring has one holder or resting place at each step.** A return starts where you left the ring, each handover takes it from where the last one put it, and the last gives it to you. Partway through the telling, it's with whoever hands it on next.

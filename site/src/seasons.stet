@@ -56,6 +56,11 @@ pub fn is_away(holder: Holder, season: Season?) -> Bool {
   absence_of(holder, season) is not none
 }
 
+// A handover sleeps just when the almanac has its giver or its taker away.
 pub fn is_asleep(step: Handover, season: Season?) -> Bool {
+  claim result == (any absence: Absence {
+    season == absence.season and (absence.holder == step.from or absence.holder == step.to)
+  })
+
   is_away(step.from, season) or is_away(step.to, season)
 }

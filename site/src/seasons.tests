@@ -25,3 +25,11 @@ test "a handover sleeps while its giver or its taker is away" {
   expect Season.all.filter(season => is_asleep(:crab_to_child, season)) == [:spring, :autumn]
   expect not Handover.all.any(step => is_asleep(step, none))
 }
+
+test "in every season, the handovers that sleep are just those of the holders who are away" {
+  for season in Season.all {
+    away = away_in(season)
+    expect Handover.all.filter(step => is_asleep(step, season))
+      == Handover.all.filter(step => away.has(step.from) or away.has(step.to))
+  }
+}

@@ -144,6 +144,13 @@ pub fn open_handovers(ended: [Habit], season: Season?) -> List<Handover> {
     not is_away(step.from, season) and not is_away(step.to, season)
   }
 
+  // No season keeps a handover from fate while both of its holders are in town.
+  claim every step: Handover {
+    if is_open(step, ended) and not is_away(step.from, season) and not is_away(step.to, season) {
+      result.has(step)
+    }
+  }
+
   prove every step: Handover { Handover.all[Int(step)] == step and Handover.all.has(step) }
   Handover.all.filter(step => is_open(step, ended) and not is_asleep(step, season))
 }
