@@ -2,6 +2,7 @@
 import json
 import test_tabs { BrowserTab, css, open_blank_tab }
 import ./book { Book, Move }
+import ./habits { Habit }
 import ./tale { Ring }
 
 // Opens the page on a tale in which these moves have been made.
@@ -51,4 +52,16 @@ pub fn shut_out_the_sea(tab: BrowserTab) {
     attempt(tab, "Throw it off the pier")
     give_up(tab, vow)
   }
+}
+
+// Fourteen throws down the well, each followed by a sacrifice.
+pub fn long_tale() -> List<Move> {
+  vows: List<Habit> = [
+    :garden, :tea, :choir, :lunch, :letters, :bargains, :fish, :buns, :swim, :walks, :cat, :quiz,
+    :fire, :eggs,
+  ]
+  var moves = List<Move>()
+  for habit in vows { moves.extend([:attempt(:down_well), :give_up(habit)]) }
+
+  moves
 }

@@ -1,6 +1,8 @@
 import test_tabs { BoundingBox, BrowserTab, css }
 import ./book { Move }
-import ./playing { open_saved }
+import ./fate { cost_of }
+import ./playing { long_tale, open_saved, stored_book }
+import ./tale { Ring }
 
 with test_tabs
 
@@ -32,7 +34,7 @@ fn expect_whole_coins(tab: BrowserTab, frame: Str, count: Int) {
   expect coins.filter(coin => not frames.any(box => is_inside(coin, box))) == []
   expect coins.all(coin => (coin.width - coin.height).abs() < 0.1 and coin.width > 12.0)
   expect coins.all(coin => coins.count(other => other.overlaps(coin)) == 1)
-  expect not tab.overflows_horizontally(css("html, {frame}"))
+  expect not tab.overflows_horizontally(css("html, [role=tablist], dialog, {frame}"))
 }
 
 test "the miracle's 20 coins and fate's 13 are whole on a phone, in any size of type" {
@@ -47,5 +49,30 @@ test "the miracle's 20 coins and fate's 13 are whole on a phone, in any size of 
       expect_whole_coins(tab, ".near-miss .panel", 20)
       expect_whole_coins(tab, ".account", 13)
     }
+  }
+}
+
+test "with every ring, at any width and size of type, each coin on the page is whole" {
+  set_time_limit(120s)
+  ring = Ring.all[each(0..4)]
+  tab = open_saved(ring, [:attempt(:at_stall)])
+  spent = cost_of(stored_book(tab).tale().returns[0].chain)
+  for (width, type_size) in [
+    (320, 24), (360, 24), (390, 24), (320, 18), (320, 16), (640, 16), (1280, 16),
+  ] {
+    resize_for_type(tab, width, type_size)
+    expect_whole_coins(tab, ".panel", spent)
+    expect_whole_coins(tab, ".account", ring.allowance)
+  }
+}
+
+test "the diary's strips have the least room, and keep their coins whole beside any habit" {
+  set_time_limit(120s)
+  tab = open_saved(:drowned, long_tale())
+  resize_for_type(tab, 320, 24)
+  for at, past in stored_book(tab).tale().returns {
+    tab.click(css(".entry:nth-last-child({at + 1}) button"))
+    expect_whole_coins(tab, "dialog .panel", cost_of(past.chain))
+    tab.press("escape")
   }
 }

@@ -1,7 +1,6 @@
 import test_tabs { BoundingBox, BrowserTab, css, open_tab, wait }
 import ./book { Book, Move }
-import ./habits { Habit }
-import ./playing { attempt, give_up, open_saved }
+import ./playing { attempt, give_up, long_tale, open_saved }
 import ./tale { Ring }
 import ./town { Riddance }
 
@@ -134,18 +133,6 @@ test "every name can be read after trying all twelve ways" {
   tab = open_still(:engagement, Riddance.all.map(riddance => Move.attempt(riddance)))
   expect tab.count(css(".toll")) == 22 and tab.count(css(".map .name")) == 25
   expect covered(tab) == []
-}
-
-// Fourteen throws down the well, each followed by a sacrifice.
-fn long_tale() -> List<Move> {
-  vows: List<Habit> = [
-    :garden, :tea, :choir, :lunch, :letters, :bargains, :fish, :buns, :swim, :walks, :cat, :quiz,
-    :fire, :eggs,
-  ]
-  var moves = List<Move>()
-  for habit in vows { moves.extend([:attempt(:down_well), :give_up(habit)]) }
-
-  moves
 }
 
 test "every name can be read after fourteen returns" {
