@@ -101,6 +101,7 @@ One claim, in app.stet, is about the page: **starting over waits until you've sa
 - That outdoor panels have the colors of their own attempt's season, and that the others keep theirs.
 - That the page stays in an attempt's season while it's told, and what it shows of the seasons: the almanac, the reasons on the choices, the dates, the weather, the signs, the sleeping markers and the lost years.
 - That the four tabs and the almanac fit without sideways scrolling, at widths from 320 to 1280.
+- That coins are whole, inside their panel or the page, and that nothing scrolls sideways, from 320 wide up and with type from 16 to 24 px. A test can't set the browser's type, so a narrower window stands in for a larger size.
 - That no caption or speech bubble speaks of a habit that its handover doesn't need. The tests look for a list of words for each habit, and for any new "you" or "your" in a panel of sheer chance. A paraphrase could get past both, so a checksum also fails at any rewording, until someone has read it.
 - Saving, including a damaged save. Random presses in two tabs, with storage that fills and saves that go unheard, are compared with a model of the rules under "Saving".
 - That a move or a fresh start only changes the tale that you were shown. If another tab has played on in it, or turned to another ring, yours is refused, and the page says so and catches up.

@@ -30,3 +30,8 @@ ol { max-height: 32rem; margin: 0; padding: 0; overflow-y: auto; list-style: non
 .date { color: var(--faded); font-style: italic }
 .resolution { color: var(--red) }
 .rereading { width: min(68rem, 94vw); max-width: none; background: var(--paper); color: var(--ink) }
+
+/* With large type on a phone, two panels side by side would have no room for a word. */
+@media (width < 16rem) {
+  .rereading :global(.panels) { grid-template-columns: 1fr }
+}

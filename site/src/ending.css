@@ -18,7 +18,7 @@ header p, .verdict { font-size: 1.15rem }
 h3 { color: var(--gold); font-size: clamp(1.4rem, 3vw, 2rem); font-style: italic; line-height: 1.1 }
 h4 { margin: 0; font: 700 1.1rem var(--serif) }
 footer { flex-wrap: wrap }
-footer button { font-family: var(--font-sans) }
+footer button { max-width: 100%; height: auto; font-family: var(--font-sans); white-space: normal }
 .verdict { margin-right: auto }
 
 .sacrifices {

@@ -45,3 +45,8 @@
   .masthead :global([role=tablist]) { display: grid; flex: 1 1 100%; grid-template-columns: 1fr 1fr }
   .masthead :global([role=tab]) { justify-content: start; padding-inline: 0.3rem }
 }
+
+/* With large type, a phone has no room for two tabs side by side. */
+@media (width < 16rem) {
+  .masthead :global([role=tablist]) { grid-template-columns: 1fr }
+}

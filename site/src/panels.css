@@ -13,13 +13,14 @@
 .panel {
   display: grid;
   grid-row: span 3;
-  grid-template-rows: subgrid;
+  grid-template: subgrid / minmax(0, 1fr);
   gap: 0;
   margin: 0;
   overflow: hidden;
   border: var(--line);
   border-radius: var(--radius);
   background: var(--white);
+  overflow-wrap: break-word;
 }
 
 .caption {
@@ -90,6 +91,7 @@
 
 footer {
   display: flex;
+  flex-wrap: wrap;
   align-items: center;
   justify-content: space-between;
   gap: 0.25rem;
@@ -99,6 +101,8 @@ footer {
   line-height: 1.2;
 }
 
+/* The words wrap first. The coins only go below them if they won't fit beside the longest. */
+.cause { flex: 1; max-width: 100% }
 .yours { background: var(--red); color: white; font-weight: 700 }
 
 @media (prefers-reduced-motion: no-preference) {

@@ -1,4 +1,4 @@
-section { display: grid; gap: 0.6rem; scroll-margin: 1rem }
+section { display: grid; grid-template-columns: minmax(0, 1fr); gap: 0.6rem; scroll-margin: 1rem }
 
 header {
   display: flex;
@@ -38,5 +38,5 @@ section :global(#panels) { scroll-margin: 1px }
   align-items: center;
   gap: 0.2rem 0.6rem;
   font: italic 1.1rem var(--serif);
-  --purse-width: none;
+  --purse-width: 100%;
 }

@@ -3,7 +3,7 @@
   flex: none;
   flex-wrap: wrap;
   gap: 0.12em;
-  max-width: var(--purse-width, 8em);
+  max-width: min(var(--purse-width, 8em), 100%);
   vertical-align: middle;
 }
 

@@ -1,6 +1,7 @@
 import test_tabs { BoundingBox, BrowserTab, css }
 import ./book { Move }
 import ./fate { cost_of }
+import ./habits { Habit }
 import ./playing { long_tale, open_saved, stored_book }
 import ./tale { Ring }
 
@@ -75,4 +76,16 @@ test "the diary's strips have the least room, and keep their coins whole beside 
     expect_whole_coins(tab, "dialog .panel", cost_of(past.chain))
     tab.press("escape")
   }
+}
+
+test "the ending with the longest button doesn't scroll sideways in large type" {
+  var moves = List<Move>()
+  for habit in [Habit.quiz, Habit.letters, Habit.lunch] {
+    moves.extend([:attempt(:to_sailor), :give_up(habit)])
+  }
+
+  tab = open_saved(:heirloom, moves + [Move.attempt(:to_sailor)])
+  resize_for_type(tab, 320, 24)
+  expect tab.is_visible("Next: The drowned king's ring")
+  expect_whole_coins(tab, ".account", 9)
 }
