@@ -105,7 +105,7 @@ One claim, in app.stet, is about the page: **starting over waits until you've sa
 - That no caption or speech bubble speaks of a habit that its handover doesn't need. The tests look for a list of words for each habit, and for any new "you" or "your" in a panel of sheer chance. A paraphrase could get past both, so a checksum also fails at any rewording, until someone has read it.
 - Saving, including a damaged save. Random presses in two tabs, with storage that fills and saves that go unheard, are compared with a model of the rules under "Saving".
 - That a move or a fresh start only changes the tale that you were shown. If another tab has played on in it, or turned to another ring, yours is refused, and the page says so and catches up.
-- That no marker on the map covers a name, a holder's figure or another marker's cost, or is hidden by the ring at rest. Each marker has one place in every tale, so the tests try all 78, against the names and figures as Chromium draws them with motion reduced, and against the signs of those who are away in each season. The names have room for a wider font than the one that's tested. Markers may cover scenery, and threads may cross anything.
+- That no marker on the map covers a name, a holder's figure or another marker's cost, or is hidden by the ring at rest. Each marker has one place in every tale, so the tests try all 77, against the names and figures as Chromium draws them with motion reduced, and against the signs of those who are away in each season. The names have room for a wider font than the one that's tested. Markers may cover scenery, and threads may cross anything.
 - That the zoom buttons cover no figure, name, marker or resting ring while the whole town is in view, at sixteen widths from 320 up. They're below a small map, and in the corner of a large one.
 - All else that the page shows and does: the strip, the map, the totals, the diary, and the mark on a coin that's too dear for the open ring.
 

@@ -169,7 +169,7 @@ test "no marker that any tale could show reaches a name or a figure" {
   expect covering == []
 }
 
-// The tests of all 78 markers take this for granted. A turned marker's box has corners, which are
+// The tests of all 77 markers take this for granted. A turned marker's box has corners, which are
 // up to 21.1 from its middle.
 test "a marker is drawn at its own place and size, with a cost or a cross" {
   tab = open_still(:drowned, long_tale())
