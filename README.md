@@ -42,7 +42,7 @@ Only the fourth tale has seasons. It begins in the spring of year 1, and so does
 
 Each panel comes wholly into view as it's told, or its top if it's taller than the screen. The page stays still if the panel is in view already.
 
-- **If you scroll by hand, the page is yours until that telling ends.** It then comes to rest on the last panel or the ending, as it does otherwise.
+- **If you scroll by hand, the page is yours until that telling ends.** It then comes to rest on "Break a link?" or the ending, as it does otherwise.
 - **"Skip ahead" stays on the screen.** On a large one it's in the strip's header, or at the edge nearest to that. On a small one it's in a bottom corner, and changes corners if it would cover the panel that's being told.
 
 ## Saving
@@ -58,6 +58,7 @@ Every move that the page shows is saved, or else you've been told that it isn't.
 - **A damaged save is set aside whole.** One move that can't be read gives a fresh book and a warning, in place of all four tales and their bests. If you play on or turn to another ring, the old text is kept in the browser's storage as `book.unread`.
 - **A saved best from par to 35 is trusted,** and for the eternity ring any from 12 up. A player who edits one cheats only themselves.
 - **A browser that's killed can lose its last minute of moves.** Saves are in its ordinary local storage.
+- **Two tabs that save at the same instant can lose one of the two moves,** since a browser has no lock on that storage.
 - **A page from before the eternity ring can't read a save that mentions it.** So a tab that's been open since then takes the save for a damaged one, until it's reloaded.
 - **A very long tale is slow,** since each move replays all of it.
 

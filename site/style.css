@@ -57,12 +57,11 @@ button.small:disabled { opacity: 0.5 }
 
 /* In their usual corner, the farewells would cover the strip's buttons. */
 .toasts { --toasts-inset: 1.5rem auto auto 1rem }
+.toasts:popover-open { display: grid; grid-template-columns: minmax(0, 1fr) }
 .toast { background: var(--ink); color: var(--white); font: italic 1.15rem/1.25 var(--serif) }
 .toast button { color: inherit }
 
 /* A warning stays up during play, so it's small. It's first, so no farewell pushes it out of sight. */
-.toasts:popover-open { display: grid; grid-template-columns: minmax(0, 1fr) }
-
 .toast[data-kind=warning] {
   order: -1;
   gap: 0.4rem;
