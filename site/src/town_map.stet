@@ -168,7 +168,9 @@ fn bend(step: Handover) -> (Int, Int) {
 
 // A handover whose habit has ended is shown as broken, whoever is away.
 fn is_shown_asleep(step: Handover, tale: Tale) -> Bool {
-  claim result == (is_open(step, tale.ended) and (is_away(step.from, tale.season()) or is_away(step.to, tale.season())))
+  claim result
+    == (is_open(step, tale.ended)
+      and (is_away(step.from, tale.season()) or is_away(step.to, tale.season())))
 
   is_open(step, tale.ended) and is_asleep(step, tale.season())
 }
