@@ -1,5 +1,6 @@
 import test_tabs { BrowserTab, css, open_tab, wait }
-import ./playing { attempt, biding_time, give_up, open_saved }
+import ./helpers/moves { biding_time }
+import ./helpers/playing { attempt, give_up, open_saved }
 
 with test_tabs
 

@@ -1,7 +1,7 @@
 import test_tabs { css, open_tab }
-import ./book { Move }
 import ./habits { Habit }
-import ./playing { attempt, give_up, open_saved, shut_out_the_sea }
+import ./helpers/moves { shutting_out_the_sea, tries }
+import ./helpers/playing { attempt, give_up, make_moves, open_saved }
 
 with test_tabs
 
@@ -38,7 +38,7 @@ test "in a game of 29 moves, no strip shows an ended habit, and the ending shows
 test "the game can be won in a browser that won't save it" {
   tab = open_tab("/")
   tab.set_storage_full(true)
-  shut_out_the_sea(tab)
+  make_moves(tab, shutting_out_the_sea)
   attempt(tab, "Throw it again")
   expect tab.is_visible("The ring does not come back.")
 }
@@ -83,5 +83,5 @@ test "random play never breaks the page" {
 
 test "random play through the seasons never breaks the page" {
   set_time_limit(120s)
-  open_saved(:eternity, List.filled(3, Move.attempt(:off_pier))).run_random_steps(120)
+  open_saved(:eternity, tries(:off_pier, 3)).run_random_steps(120)
 }

@@ -1,22 +1,13 @@
-fn win_at_sea(edit book: Book) {
-  for habit in [Habit.fish, Habit.swim, Habit.walks] {
-    book.play(:attempt(:off_pier))
-    book.play(:give_up(habit))
-  }
+import ./helpers/moves { play_in, shutting_out_the_sea, tries, tries_with_vows }
 
-  book.play(:attempt(:off_pier))
-}
-
-fn waste_tea(edit book: Book) {
-  book.play(:attempt(:to_vicar))
-  book.play(:give_up(:tea))
-}
+const win_at_sea = shutting_out_the_sea + tries(:off_pier, 1)
+const wasted_tea = tries_with_vows(:to_vicar, [:tea])
 
 test "the best win is remembered, through a worse one and a fresh start" {
   var book = Book {}
   for (is_wasteful, best) in [(true, 8), (false, 5), (true, 5)] {
-    if is_wasteful { waste_tea(edit book) }
-    win_at_sea(edit book)
+    if is_wasteful { play_in(edit book, :engagement, wasted_tea) }
+    play_in(edit book, :engagement, win_at_sea)
     book.start_over()
     expect book.bests.get(:engagement) == best and book.tale() == Tale(:engagement)
   }
@@ -47,7 +38,7 @@ test "a saved best for the eternity ring counts from 12 up, with no limit" {
 
 test "each ring keeps its own tale" {
   var book = Book {}
-  waste_tea(edit book)
+  play_in(edit book, :engagement, wasted_tea)
   book.ring = :drowned
   expect book.tale() == Tale(:drowned) and book.bests.size == 0
   book.start_over()

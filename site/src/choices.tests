@@ -1,6 +1,6 @@
 import test_tabs { BrowserTab, css }
-import ./book { Move }
-import ./playing { attempt, give_up, open_saved, repeat }
+import ./helpers/moves { tries }
+import ./helpers/playing { attempt, give_up, open_saved, repeat }
 
 with test_tabs
 
@@ -91,7 +91,7 @@ test "a way that's shut for the season has no coin, and isn't offered again" {
 }
 
 test "a coin leaves out the handovers that are asleep" {
-  tab = open_saved(:eternity, List.filled(3, Move.attempt(:off_pier)))
+  tab = open_saved(:eternity, tries(:off_pier, 3))
   expect coins(tab) == ["to Skipper Nan 3"]
   attempt(tab, "Throw it off the pier")
   expect tab.texts(css(".route"))[0] == "Back for 7 coins: the seabed → the crab → me."

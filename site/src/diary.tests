@@ -1,6 +1,7 @@
 import test_tabs { css, open_tab, wait }
 import ./book { Move }
-import ./playing { attempt, biding_time, give_up, open_saved }
+import ./helpers/moves { biding_time, tries }
+import ./helpers/playing { attempt, give_up, open_saved }
 
 with test_tabs
 
@@ -107,7 +108,7 @@ test "a repeat in an old save is shown as one, though a skipped move comes betwe
 }
 
 test "a repeat keeps its date and resolutions, and a new season's route is given in full" {
-  tab = open_saved(:eternity, List.filled(3, Move.attempt(:in_churchyard)) + [Move.give_up(:cat)])
+  tab = open_saved(:eternity, tries(:in_churchyard, 3) + [Move.give_up(:cat)])
   expect tab.texts(css(".entry button, .entry p")) == [
     "3. Bury it in the churchyard",
     "Autumn, year 1",

@@ -1,12 +1,12 @@
 import test_tabs { css, open_tab, wait }
-import ./book { Move }
-import ./playing { attempt, biding_time, give_up, open_saved, shut_out_the_sea }
+import ./helpers/moves { biding_time, fifteen_throws, shutting_out_the_sea, tries, tries_with_vows }
+import ./helpers/playing { attempt, give_up, make_moves, open_saved }
 
 with test_tabs
 
 test "winning lists every sacrifice, and leaves the ring where it fell" {
   tab = open_tab("/")
-  shut_out_the_sea(tab)
+  make_moves(tab, shutting_out_the_sea)
   tab.click("Throw it again")
   expect not tab.is_visible("The ring does not come back.")
   wait(2s)
@@ -36,7 +36,7 @@ test "winning lists every sacrifice, and leaves the ring where it fell" {
 
 test "the ending fits a phone and a laptop" {
   tab = open_tab("/")
-  shut_out_the_sea(tab)
+  make_moves(tab, shutting_out_the_sea)
   attempt(tab, "Throw it again")
   for width in [340, 820, 1280] {
     tab.resize(width, 800)
@@ -48,7 +48,7 @@ test "a needless sacrifice counts too, and telling it again gives everything bac
   tab = open_tab("/")
   attempt(tab, "Give it to the vicar")
   give_up(tab, "Stop going to tea")
-  shut_out_the_sea(tab)
+  make_moves(tab, shutting_out_the_sea)
   attempt(tab, "Throw it again")
   expect tab.count(css(".sacrifice")) == 4
   expect tab.texts(css(".verdict")) == ["You gave up 8 hearts. It can be done for 5."]
@@ -59,7 +59,7 @@ test "a needless sacrifice counts too, and telling it again gives everything bac
 
 test "telling it again doesn't erase a win unless you say yes" {
   tab = open_tab("/")
-  shut_out_the_sea(tab)
+  make_moves(tab, shutting_out_the_sea)
   attempt(tab, "Throw it again")
   won = tab.stored(:local, "book")
   tab.click("Tell it again")
@@ -74,10 +74,7 @@ test "a win that ends all sixteen habits shows each, in order, with its own hear
     :swim, :walks, :tea, :letters, :fish, :cat, :quiz, :lunch, :eggs, :buns, :garden, :birds,
     :bargains, :fire, :window,
   ]
-  var moves = List<Move>()
-  for habit in vows { moves.extend([:attempt(:on_beach), :give_up(habit)]) }
-
-  tab = open_saved(:drowned, moves)
+  tab = open_saved(:drowned, tries_with_vows(:on_beach, vows))
   attempt(tab, "Give it to the vicar")
   give_up(tab, "Leave the choir")
   attempt(tab, "Bury it on the beach")
@@ -137,14 +134,7 @@ test "a year is among the sacrifices of the best win over the eternity ring" {
 }
 
 test "sixteen throws off the pier cost more than all the habits there are" {
-  vows: List<Habit> = [
-    :fish, :swim, :buns, :cat, :walks, :quiz, :fire, :letters, :tea, :birds, :lunch, :eggs, :garden,
-    :bargains, :window,
-  ]
-  var moves = List<Move>()
-  for habit in vows { moves.extend([:attempt(:off_pier), :give_up(habit)]) }
-
-  tab = open_saved(:eternity, moves)
+  tab = open_saved(:eternity, fifteen_throws)
   attempt(tab, "Throw it off the pier")
   expect tab.count(css(".sacrifice")) == 16
   expect tab.texts(css(".sacrifice.years h4")) == ["3 years of your life ♥♥♥"]
@@ -161,8 +151,8 @@ test "sixteen throws off the pier cost more than all the habits there are" {
 
 test "the hearts of forty lost years fit a phone" {
   set_time_limit(120s)
-  idling = List.filled(39 * 4, Move.attempt(:to_skipper))
-  tab = open_saved(:eternity, idling + biding_time + [Move.attempt(:at_stall)])
+  idling = tries(:to_skipper, 39 * 4)
+  tab = open_saved(:eternity, idling + biding_time + tries(:at_stall, 1))
   tab.resize(320, 640)
   expect tab.texts(css(".sacrifice.years h4")) == ["40 years of your life {"♥".repeat(40)}"]
   expect not tab.overflows_horizontally(css("html"))

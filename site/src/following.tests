@@ -1,6 +1,6 @@
 import test_tabs { BoundingBox, BrowserTab, css, wait }
 import ./book { Move }
-import ./playing { attempt, give_up, open_saved }
+import ./helpers/playing { attempt, give_up, open_saved }
 
 with test_tabs
 

@@ -1,6 +1,7 @@
 import json
 import test_tabs { BrowserTab, css, open_blank_tab, wait }
-import ./playing { open_saved, save_unheard, stored_book }
+import ./helpers/moves { play_in, shutting_out_the_sea, tries, tries_with_vows, waiting_for_a_ship }
+import ./helpers/playing { open_book, open_saved, save_unheard, stored_book }
 
 with test_tabs
 
@@ -103,22 +104,10 @@ test "a save is either shown, or reported and kept aside" {
 // Every ring has moves and a best. The first two are won, and the others are being told again.
 fn full_book() -> Book {
   var book = json.decode<Book>(`{"bests":[["drowned",20],["eternity",14]]}`)
-  tales: List<(Ring, Riddance, List<Habit>)> = [
-    (:engagement, :off_pier, [:fish, :swim, :walks]),
-    (:heirloom, :to_sailor, [:quiz, :letters, :lunch]),
-    (:drowned, :at_gull, [:buns]),
-    (:eternity, :off_pier, [:fish]),
-  ]
-  for (ring, riddance, vows) in tales {
-    book.ring = ring
-    for habit in vows {
-      book.play(:attempt(riddance))
-      book.play(:give_up(habit))
-    }
-
-    book.play(:attempt(riddance))
-  }
-
+  play_in(edit book, :engagement, shutting_out_the_sea + tries(:off_pier, 1))
+  play_in(edit book, :heirloom, waiting_for_a_ship + tries(:to_sailor, 1))
+  play_in(edit book, :drowned, tries_with_vows(:at_gull, [:buns]) + tries(:at_gull, 1))
+  play_in(edit book, :eternity, tries_with_vows(:off_pier, [:fish]) + tries(:off_pier, 1))
   book
 }
 
@@ -127,9 +116,7 @@ test "turning from any ring to any other changes nothing else in the save" {
   var book = full_book()
   expect Ring.all.map(ring => book.best(ring)) == [5, 10, 20, 14]
   book.ring = Ring.all[each(0..4)]
-  tab = open_blank_tab()
-  tab.store(:local, "book", json.encode(book))
-  tab.visit("/")
+  tab = open_book(book)
 
   // A move that another tab has made, unheard, has to be kept too.
   if each(false, true) {

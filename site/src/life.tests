@@ -1,6 +1,6 @@
 import test_tabs { css, open_tab, wait }
-import ./book { Move }
-import ./playing { attempt, biding_time, give_up, open_saved, repeat }
+import ./helpers/moves { biding_time, tries }
+import ./helpers/playing { attempt, give_up, open_saved, repeat }
 
 with test_tabs
 
@@ -55,7 +55,7 @@ test "a habit can't be ended while fate is at work, unless another tab does it" 
 }
 
 test "a heart goes when winter turns to spring, once that return has been told" {
-  tab = open_saved(:eternity, List.filled(3, Move.attempt(:off_pier)))
+  tab = open_saved(:eternity, tries(:off_pier, 3))
   tab.click("Throw it off the pier")
   expect tab.texts(css(".roof p, .roof small")) == ["All the lights are on"]
   tab.click("Skip ahead")
@@ -74,6 +74,6 @@ test "a sale that's a season too late comes back by Tam, and costs another year"
 }
 
 test "no heart goes with time in a tale that has no seasons" {
-  tab = open_saved(:drowned, List.filled(5, Move.attempt(:off_pier)))
+  tab = open_saved(:drowned, tries(:off_pier, 5))
   expect tab.texts(css(".roof p, .roof small")) == ["All the lights are on"]
 }

@@ -1,11 +1,12 @@
 import test_tabs { css, open_tab, wait }
-import ./playing { attempt, give_up, shut_out_the_sea }
+import ./helpers/moves { shutting_out_the_sea, waiting_for_a_ship }
+import ./helpers/playing { attempt, make_moves }
 
 with test_tabs
 
 test "what beats the first ring isn't enough for the second, and the best win is remembered" {
   tab = open_tab("/")
-  shut_out_the_sea(tab)
+  make_moves(tab, shutting_out_the_sea)
   tab.click("Throw it again")
   expect tab.texts(css(".ring-label small"))[0] == "Fate has 7 coins"
   wait(2s)
@@ -13,7 +14,7 @@ test "what beats the first ring isn't enough for the second, and the best win is
   expect tab.has_text(css(".prologue"), "fate has 9 coins")
   expect tab.has_text(css(".prologue"), "for 10 hearts?")
   expect not tab.has_text(css(".prologue"), "season")
-  shut_out_the_sea(tab)
+  make_moves(tab, shutting_out_the_sea)
   attempt(tab, "Throw it again")
   tab.reload()
   expect tab.texts(css(".account")) == ["Fate spent 8 of 9: a chance of 1 in 256."]
@@ -46,7 +47,7 @@ test "an impossible best isn't shown, spoils nothing else in the save, and gives
     "Fate has 13 coins",
   ]
   expect tab.texts(css(".ring-label small")) == before and tab.is_visible("1. Throw it at a gull")
-  shut_out_the_sea(tab)
+  make_moves(tab, shutting_out_the_sea)
   tab.click("Throw it again")
   expect tab.texts(css(".ring-label small")) == before
   tab.reload()
@@ -56,14 +57,10 @@ test "an impossible best isn't shown, spoils nothing else in the save, and gives
 test "going on to the third ring keeps the first two wins, and their bests" {
   set_time_limit(120s)
   tab = open_tab("/")
-  shut_out_the_sea(tab)
+  make_moves(tab, shutting_out_the_sea)
   attempt(tab, "Throw it off the pier")
   tab.click("Next: Aunt Maud's ring")
-  for vow in ["Quit the quiz team", "Stop the mail", "Stop visiting Mother"] {
-    attempt(tab, "Sell it to a sailor")
-    give_up(tab, vow)
-  }
-
+  make_moves(tab, waiting_for_a_ship)
   attempt(tab, "Sell it to a sailor")
   tab.click("Next: The drowned king's ring")
   tab.reload()

@@ -1,7 +1,6 @@
 import test_tabs { BrowserTab, css, open_tab }
-import ./book { Move }
-import ./habits { Habit }
-import ./playing { attempt, open_saved }
+import ./helpers/moves { fifteen_throws, tries }
+import ./helpers/playing { attempt, open_saved }
 
 with test_tabs
 
@@ -73,10 +72,8 @@ fn rooftops(colors: Colors) -> Text { "{colors.sky} #a9c6d6 #b5695a" }
 const underwater = "#6dbbc0 #f1d9a0"
 const parlor = "#f5d9cf #b9865a #d6553f #cfe9ee #f6bd2f"
 
-fn idling(seasons: Size) -> List<Move> { List.filled(seasons, Move.attempt(:to_skipper)) }
-
 test "a winter strip keeps its snow in spring, and one that's read again has its own season" {
-  tab = open_saved(:eternity, idling(3))
+  tab = open_saved(:eternity, tries(:to_skipper, 3))
   tab.click("Give it to little Tam")
   expect backdrop(tab, "#story", 1) == shore(winter)
   tab.click("Skip ahead")
@@ -88,7 +85,7 @@ test "a winter strip keeps its snow in spring, and one that's read again has its
 }
 
 test "the other rings' panels are as green as ever, even just after a winter's strip" {
-  tab = open_saved(:eternity, idling(3) + [Move.attempt(:to_child)])
+  tab = open_saved(:eternity, tries(:to_skipper, 3) + tries(:to_child, 1))
 
   // Both strips are of attempt 4, so turning from one to the other reuses their panels.
   tab.click(css(".ring-label.ring-engagement"))
@@ -107,7 +104,7 @@ test "in every season, the outdoor panels have the map's colors, and the others 
   set_time_limit(120s)
   seasons = each(0..4)
   colors = [spring, summer, autumn, winter][seasons]
-  tab = open_saved(:eternity, idling(seasons))
+  tab = open_saved(:eternity, tries(:to_skipper, seasons))
   for fill in [colors.sky, colors.hills, colors.grass, colors.sand, colors.sea] {
     expect tab.count(css(".map svg > [fill='{fill}']")) > 0
   }
@@ -129,14 +126,7 @@ test "the rooftops have their season's sky" {
 }
 
 test "a win, and the plan that fate couldn't afford, are in the winning attempt's season" {
-  vows: List<Habit> = [
-    :fish, :swim, :buns, :cat, :walks, :quiz, :fire, :letters, :tea, :birds, :lunch, :eggs, :garden,
-    :bargains, :window,
-  ]
-  var moves = List<Move>()
-  for habit in vows { moves.extend([:attempt(:off_pier), :give_up(habit)]) }
-
-  tab = open_saved(:eternity, moves + [Move.attempt(:off_pier)])
+  tab = open_saved(:eternity, fifteen_throws + tries(:off_pier, 1))
   tab.click("Read the plan that fate couldn't afford: 16 coins")
   expect backdrop(tab, "#story > ol", 1) == pier(winter)
   expect [1, 2, 3, 5].map(at => backdrop(tab, ".near-miss", at))

@@ -1,7 +1,8 @@
 // Playing the same way twice running.
 import test_tabs { BrowserTab, css, open_tab, wait }
 import ./book { Move }
-import ./playing { attempt, biding_time, give_up, open_saved, repeat }
+import ./helpers/moves { biding_time, tries }
+import ./helpers/playing { attempt, give_up, open_saved, repeat }
 
 with test_tabs
 
@@ -41,7 +42,7 @@ test "a repeat is there at once, and a double click makes only one" {
 }
 
 test "after a vow the same way is a new story, which the next repeat names" {
-  tab = open_saved(:engagement, List.filled(3, Move.attempt(:off_pier)))
+  tab = open_saved(:engagement, tries(:off_pier, 3))
   give_up(tab, "Give up fish")
   expect tab.texts(css(".entry:first-child p"))
     == ["Back the same way as attempt 1, for 7 coins.", "Resolved: Give up fish."]
@@ -103,7 +104,7 @@ test "each repeat takes a season, and a year of them takes a heart" {
 }
 
 test "the same way is told a panel at a time once the season has changed its chain" {
-  tab = open_saved(:eternity, List.filled(3, Move.attempt(:off_pier)))
+  tab = open_saved(:eternity, tries(:off_pier, 3))
   sit_through(tab, pier, 3)
   sit_through(tab, pier, 5)
   repeat(tab, pier)
@@ -116,7 +117,7 @@ test "the same way is told a panel at a time once the season has changed its cha
 
 test "the same way twice running can still win, once the season has shut its chain" {
   sale = "Sell it at the rummage stall"
-  tab = open_saved(:eternity, biding_time[..9] + [Move.attempt(:at_stall)])
+  tab = open_saved(:eternity, biding_time[..9] + tries(:at_stall, 1))
   sit_through(tab, sale, 1)
   expect heading(tab) == "Attempt 7: {sale} Autumn, year 2"
   expect tab.texts(css(".verdict")) == ["You gave up 12 hearts. It can't be done for less."]

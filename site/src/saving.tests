@@ -2,7 +2,8 @@ import random
 import test_tabs { BrowserTab, css, open_tab, wait }
 import ./book { Book, Move }
 import ./habits { Habit }
-import ./playing { attempt, give_up, open_saved, save_unheard, shut_out_the_sea, stored_book }
+import ./helpers/moves { shutting_out_the_sea }
+import ./helpers/playing { attempt, give_up, make_moves, open_saved, save_unheard, stored_book }
 import ./tale { Ring }
 
 with test_tabs
@@ -134,7 +135,7 @@ test "farewells don't push the warning off a small screen" {
 
 test "the warning's button saves a win that no later move would" {
   tab = open_tab("/")
-  shut_out_the_sea(tab)
+  make_moves(tab, shutting_out_the_sea)
   tab.set_storage_full(true)
   attempt(tab, pier)
   tab.click("Retry")
@@ -235,8 +236,7 @@ test "however two tabs and full storage meet, the save and each tab are as the r
   set_time_limit(120s)
   var rng = random.new(each(0..6))
   throw = Move.attempt(:off_pier)
-  near_win: List<Move> = [throw, :give_up(:fish), throw, :give_up(:swim), throw, :give_up(:walks)]
-  tabs = [open_saved(:engagement, near_win), open_tab("/")]
+  tabs = [open_saved(:engagement, shutting_out_the_sea), open_tab("/")]
   start = stored_book(tabs[0])
   var model = BrowserModel { saved: start, tabs: List.filled(2, TabModel { book: start }) }
   for step in 0..36 {
@@ -290,7 +290,7 @@ test "clearing the storage to make room doesn't drop the unsaved moves" {
 
 test "a dropped best isn't shown again while the next attempt is told" {
   tab = open_tab("/")
-  shut_out_the_sea(tab)
+  make_moves(tab, shutting_out_the_sea)
   var book = stored_book(tab)
   tab.set_storage_full(true)
   attempt(tab, pier)

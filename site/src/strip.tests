@@ -1,5 +1,5 @@
 import test_tabs { css, open_tab, wait }
-import ./playing { attempt }
+import ./helpers/playing { attempt }
 
 with test_tabs
 

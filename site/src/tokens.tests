@@ -1,8 +1,8 @@
 import test_tabs { BoundingBox, BrowserTab, css }
 import ./book { Move }
 import ./fate { cost_of }
-import ./habits { Habit }
-import ./playing { long_tale, open_saved, stored_book }
+import ./helpers/moves { long_tale, tries, waiting_for_a_ship }
+import ./helpers/playing { open_saved, stored_book }
 import ./tale { Ring }
 
 with test_tabs
@@ -69,7 +69,7 @@ test "with every ring, at any width and size of type, each coin on the page is w
 
 test "the diary's strips have the least room, and keep their coins whole beside any habit" {
   set_time_limit(120s)
-  tab = open_saved(:drowned, long_tale())
+  tab = open_saved(:drowned, long_tale)
   resize_for_type(tab, 320, 24)
   for at, past in stored_book(tab).tale().returns {
     tab.click(css(".entry:nth-last-child({at + 1}) button"))
@@ -79,12 +79,7 @@ test "the diary's strips have the least room, and keep their coins whole beside 
 }
 
 test "the ending with the longest button doesn't scroll sideways in large type" {
-  var moves = List<Move>()
-  for habit in [Habit.quiz, Habit.letters, Habit.lunch] {
-    moves.extend([:attempt(:to_sailor), :give_up(habit)])
-  }
-
-  tab = open_saved(:heirloom, moves + [Move.attempt(:to_sailor)])
+  tab = open_saved(:heirloom, waiting_for_a_ship + tries(:to_sailor, 1))
   resize_for_type(tab, 320, 24)
   expect tab.is_visible("Next: The drowned king's ring")
   expect_whole_coins(tab, ".account", 9)

@@ -1,6 +1,7 @@
 import test_tabs { BoundingBox, BrowserTab, css, open_tab, wait }
 import ./book { Book, Move }
-import ./playing { attempt, give_up, long_tale, open_saved }
+import ./helpers/moves { long_tale, tries }
+import ./helpers/playing { attempt, give_up, open_saved, stored_book }
 import ./tale { Ring }
 import ./town { Riddance }
 
@@ -136,7 +137,7 @@ test "every name can be read after trying all twelve ways" {
 }
 
 test "every name can be read after fourteen returns" {
-  tab = open_still(:drowned, long_tale())
+  tab = open_still(:drowned, long_tale)
   expect tab.count(css(".resolution")) == 14
   expect tab.texts(css(".route"))[0].starts_with("Back for 12 coins")
   expect covered(tab) == []
@@ -172,12 +173,8 @@ test "no marker that any tale could show reaches a name or a figure" {
 // The tests of all 77 markers take this for granted. A turned marker's box has corners, which are
 // up to 21.1 from its middle.
 test "a marker is drawn at its own place and size, with a cost or a cross" {
-  tab = open_still(:drowned, long_tale())
-  var book = Book()
-  book.ring = :drowned
-  for move in long_tale() { book.play(move) }
-
-  tale = book.tale()
+  tab = open_still(:drowned, long_tale)
+  tale = stored_book(tab).tale()
   seen = Handover.all.filter(step => tale.has_seen(step))
   boxes = measure(tab, ".toll")
   expect boxes.size == seen.size and tab.count(css(".thread")) == seen.size
@@ -203,8 +200,6 @@ test "an open marker points the way that its handover runs" {
     expect (lean - F64(to_y - from_y).atan2(F64(to_x - from_x))).cos() > 0.99
   }
 }
-
-fn throws(count: Size) -> List<Move> { List.filled(count, Move.attempt(:off_pier)) }
 
 test "a sleeping marker keeps its place, cost and thread, and has a shape of its own" {
   tab = open_saved(:eternity, [:attempt(:off_pier), :attempt(:to_skipper)])
@@ -263,7 +258,7 @@ test "those who are away have a sign and a name, and fate doesn't ask them" {
 
 test "in no season could a marker reach a name, a figure or the sign of someone who's away" {
   set_time_limit(120s)
-  tab = open_still(:eternity, throws(each(0..4)))
+  tab = open_still(:eternity, tries(:off_pier, each(0..4)))
   for width in [320, 1280] {
     tab.resize(width, 800)
     expect tab.count(css(".map .away")) == 3
@@ -276,7 +271,7 @@ test "in no season could a marker reach a name, a figure or the sign of someone 
 }
 
 test "a sleeping marker takes no more room than an open one" {
-  tab = open_still(:eternity, throws(3))
+  tab = open_still(:eternity, tries(:off_pier, 3))
   for step in [Handover.seabed_to_mackerel, Handover.mackerel_to_skipper] {
     (x, y) = (F64(halfway(step).0), F64(halfway(step).1))
     box = measure(tab, ".toll.asleep.{step.name}")[0]
