@@ -1,6 +1,7 @@
 import test_tabs { BrowserTab, css, open_tab, wait }
 import ./helpers/moves { biding_time }
 import ./helpers/playing { attempt, give_up, open_saved }
+import ./helpers/screen { is_on_screen }
 
 with test_tabs
 
@@ -70,7 +71,8 @@ test "from 320 wide up, the whole almanac can be read without scrolling sideways
       expect not tab.overflows_horizontally(css(".quarter.{season.name}"))
     }
 
+    tab.scroll_by(css(".almanac"), 0.0, tab.bounding_box(css(".almanac")).y)
     lines = tab.bounding_boxes(css(".quarter li"))
-    expect lines.size == 12 and lines.all(box => box.x >= 0.0 and box.x + box.width <= F64(width))
+    expect lines.size == 12 and lines.all(box => is_on_screen(box, width, 640))
   }
 }

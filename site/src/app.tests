@@ -2,6 +2,7 @@ import test_tabs { css, open_tab }
 import ./habits { Habit }
 import ./helpers/moves { shutting_out_the_sea, tries }
 import ./helpers/playing { attempt, give_up, make_moves, open_saved }
+import ./helpers/screen { is_on_screen }
 
 with test_tabs
 
@@ -65,8 +66,7 @@ test "a phone shows each return's lesson without scrolling by hand" {
   tab.resize(360, 700)
   attempt(tab, "Throw it off the pier")
   expect not tab.overflows_horizontally(css("html"))
-  box = tab.bounding_box(css(".lesson"))
-  expect 0.0 <= box.y and box.y + box.height <= 700.0
+  expect is_on_screen(tab.bounding_box(css(".lesson")), 360, 700)
 }
 
 test "a double click on one vow doesn't make another" {

@@ -1,6 +1,8 @@
 import test_tabs { BoundingBox, BrowserTab, css, wait }
 import ./book { Move }
 import ./helpers/playing { attempt, give_up, open_saved }
+import ./helpers/screen { is_on_screen }
+import ./helpers/watching { watch_panel, watch_the_end }
 
 with test_tabs
 
@@ -14,32 +16,20 @@ const before_long_return: List<Move> = [
   :attempt(:at_stall), :give_up(:bargains), :attempt(:at_stall), :give_up(:lunch),
 ]
 
-fn is_on_screen(box: BoundingBox, width: Int, height: Int) -> Bool {
-  0.0 <= box.x
-    and box.x + box.width <= F64(width)
-    and 0.0 <= box.y
-    and box.y + box.height <= F64(height)
-}
-
 fn scrolled(tab: BrowserTab) -> F64 { -tab.bounding_box(css("html")).y }
 
-// Waits until just before the next panel is due, and gives the box of the one with this number.
-fn watch_panel(tab: BrowserTab, number: Int) -> BoundingBox {
-  wait(if number == 1 { 1700ms } else { 1500ms })
-  expect tab.count(css(".panel")) == number
-  tab.bounding_box(css(".panel:last-child"))
-}
+fn last_panel(tab: BrowserTab) -> BoundingBox { tab.bounding_box(css(".panel:last-child")) }
 
 fn expect_each_in_view(tab: BrowserTab, panels: Int, width: Int, height: Int) {
   for number in 1..=panels {
-    panel = watch_panel(tab, number)
+    watch_panel(tab, number)
+    panel = last_panel(tab)
     skip = tab.bounding_box("Skip ahead")
     expect is_on_screen(panel, width, height) and is_on_screen(skip, width, height)
     expect not skip.overlaps(panel)
   }
 
-  wait(200ms)
-  expect not tab.is_visible("Skip ahead")
+  watch_the_end(tab)
 }
 
 test "a phone shows each of five panels as it's told, and Skip ahead" {
@@ -69,7 +59,8 @@ test "a laptop's page doesn't move between the first panel and the fifth" {
   tab.click(pier)
   start = scrolled(tab)
   for number in 1..=5 {
-    expect is_on_screen(watch_panel(tab, number), 1280, 800) and scrolled(tab) == start
+    watch_panel(tab, number)
+    expect is_on_screen(last_panel(tab), 1280, 800) and scrolled(tab) == start
   }
 }
 
@@ -78,17 +69,17 @@ test "if you scroll up to the map, the page stays there until the telling ends" 
   tab = open_saved(:engagement, [])
   tab.resize(390, 664)
   tab.click(pier)
-  for number in 1..=2 { _ = watch_panel(tab, number) }
+  for number in 1..=2 { watch_panel(tab, number) }
 
   tab.scroll_by(css(".panel:first-child"), 0.0, tab.bounding_box(css(".map")).y - 50.0)
   place = scrolled(tab)
   expect is_on_screen(tab.bounding_box(css(".map")), 390, 664)
   for number in 3..=5 {
-    _ = watch_panel(tab, number)
+    watch_panel(tab, number)
     expect scrolled(tab) == place and is_on_screen(tab.bounding_box("Skip ahead"), 390, 664)
   }
 
-  wait(200ms)
+  watch_the_end(tab)
   expect is_on_screen(tab.bounding_box(css(".lesson")), 390, 664)
 }
 
@@ -106,7 +97,8 @@ test "on any screen, a panel shows all that it can, and the page only moves if i
   tab.click(vicar)
   for number in 1..=8 {
     before = scrolled(tab)
-    panel = watch_panel(tab, number)
+    watch_panel(tab, number)
+    panel = last_panel(tab)
     expect is_on_screen(panel, width, height)
       or (panel.height > F64(height) and 0.0 <= panel.y < 2.0)
     moved = scrolled(tab) - before
@@ -119,7 +111,7 @@ test "on any screen, a panel shows all that it can, and the page only moves if i
   }
 
   // It comes to rest where it would have with no panel to follow.
-  wait(200ms)
+  watch_the_end(tab)
   rest = scrolled(tab)
   unfollowed = open_saved(:eternity, before_long_return)
   unfollowed.resize(width, height)
@@ -158,9 +150,12 @@ test "turning the phone doesn't stop the following" {
   tab = open_saved(:engagement, [])
   tab.resize(390, 664)
   tab.click(pier)
-  _ = watch_panel(tab, 1)
+  watch_panel(tab, 1)
   tab.resize(664, 390)
-  for number in 2..=5 { expect is_on_screen(watch_panel(tab, number), 664, 390) }
+  for number in 2..=5 {
+    watch_panel(tab, number)
+    expect is_on_screen(last_panel(tab), 664, 390)
+  }
 }
 
 test "skipping halfway, or hiding the tab, ends in the same place at the same pace" {

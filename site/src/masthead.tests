@@ -1,6 +1,7 @@
 import test_tabs { css, open_tab, wait }
 import ./helpers/moves { shutting_out_the_sea, waiting_for_a_ship }
 import ./helpers/playing { attempt, make_moves }
+import ./helpers/screen { is_on_screen }
 
 with test_tabs
 
@@ -84,7 +85,7 @@ test "from 320 wide up, all four tabs can be read without scrolling sideways" {
     expect not tab.overflows_horizontally(css("html"))
     expect not tab.overflows_horizontally(css("[role=tablist]"))
     labels = tab.bounding_boxes(css(".ring-label"))
-    expect labels.size == 4 and labels.all(box => box.x >= 0.0 and box.x + box.width <= F64(width))
+    expect labels.size == 4 and labels.all(box => is_on_screen(box, width, 640))
   }
 }
 

@@ -3,6 +3,8 @@ import test_tabs { BrowserTab, css, open_tab, wait }
 import ./book { Move }
 import ./helpers/moves { biding_time, tries }
 import ./helpers/playing { attempt, give_up, open_saved, repeat }
+import ./helpers/screen { is_on_screen }
+import ./helpers/watching { sit_through }
 
 with test_tabs
 
@@ -13,18 +15,6 @@ const by_mackerel = "Back for 7 coins: the seabed → the mackerel → Skipper N
 fn heading(tab: BrowserTab) -> Text { tab.texts(css("#story h2")).join("") }
 
 fn routes(tab: BrowserTab) -> List<Text> { tab.texts(css(".route")).reversed() }
-
-// Makes an attempt, and watches its panels come one by one.
-fn sit_through(tab: BrowserTab, command: Str, panels: Int) {
-  tab.click(command)
-  for shown in 1..=panels {
-    expect tab.count(css(".panel")) == shown and tab.count(css(".lesson, .same")) == 0
-    expect tab.is_visible("Skip ahead")
-    wait(if shown == 1 { 2s } else { 1500ms })
-  }
-
-  expect tab.count(css(".panel")) == panels and not tab.is_visible("Skip ahead")
-}
 
 test "a repeat is there at once, and a double click makes only one" {
   set_time_limit(120s)
@@ -132,11 +122,6 @@ test "an attempt can repeat one that another tab made" {
   expect heading(second) == "Attempt 3: {pier} Same as attempt 1"
 }
 
-fn shows_lesson(tab: BrowserTab, window_height: Int) -> Bool {
-  box = tab.bounding_box(css(".lesson"))
-  0.0 <= box.y and box.y + box.height <= F64(window_height)
-}
-
 // The page scrolls at the first click, so the second lands on whatever has come under the pointer.
 test "at any size, a double click on a repeat makes one attempt and shows its last panel" {
   set_time_limit(120s)
@@ -146,7 +131,7 @@ test "at any size, a double click on a repeat makes one attempt and shows its la
   tab.double_click("Give it to Skipper Nan")
   expect tab.count(css(".entry")) == 2 and tab.count(css(".resolution, dialog[open]")) == 0
   expect not tab.overflows_horizontally(css("html"))
-  expect shows_lesson(tab, height)
+  expect is_on_screen(tab.bounding_box(css(".lesson")), width, height)
 }
 
 // Stet drops a second click that lands on another control, so the choices only guard their own.
@@ -165,5 +150,5 @@ test "the second click doesn't press a button that the page has scrolled under i
   tab.point_at(choice, x - box.x, y - box.y)
   tab.double_click(choice)
   expect tab.count(css(".entry")) == 3 and tab.count(css(".resolution")) == 0
-  expect shows_lesson(tab, 640)
+  expect is_on_screen(tab.bounding_box(css(".lesson")), 320, 640)
 }

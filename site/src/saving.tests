@@ -4,6 +4,7 @@ import ./book { Book, Move }
 import ./habits { Habit }
 import ./helpers/moves { shutting_out_the_sea }
 import ./helpers/playing { attempt, give_up, make_moves, open_saved, save_unheard, stored_book }
+import ./helpers/screen { is_on_screen }
 import ./tale { Ring }
 
 with test_tabs
@@ -114,8 +115,7 @@ test "every save that fails warns again, wherever the page is scrolled, up to a 
   for vow in ["", "Give up swimming", "", "Give up walking", ""] {
     if vow == "" { attempt(tab, pier) } else { give_up(tab, vow) }
     expect says(tab, warning)
-    box = tab.bounding_box(css(".toast", showing: warning))
-    expect 0.0 <= box.y and box.y + box.height <= F64(height)
+    expect is_on_screen(tab.bounding_box(css(".toast", showing: warning)), width, height)
     dismiss_warning(tab)
   }
 
@@ -130,7 +130,7 @@ test "farewells don't push the warning off a small screen" {
 
   tab.resize(320, 240)
   box = tab.bounding_box(css(".toast", showing: warning))
-  expect tab.count(css(".toast")) == 4 and 0.0 <= box.y and box.y + box.height <= 240.0
+  expect tab.count(css(".toast")) == 4 and is_on_screen(box, 320, 240)
 }
 
 test "the warning's button saves a win that no later move would" {

@@ -3,6 +3,7 @@ import ./book { Move }
 import ./fate { cost_of }
 import ./helpers/moves { long_tale, tries, waiting_for_a_ship }
 import ./helpers/playing { open_saved, stored_book }
+import ./helpers/screen { is_inside }
 import ./tale { Ring }
 
 with test_tabs
@@ -19,13 +20,6 @@ const miracle_tale: List<Move> = [
 // it the same room, or a little less, since its borders don't shrink.
 fn resize_for_type(tab: BrowserTab, width: Int, type_size: Int) {
   tab.resize(width * 16 / type_size, 700)
-}
-
-fn is_inside(inner: BoundingBox, outer: BoundingBox) -> Bool {
-  outer.x <= inner.x
-    and inner.x + inner.width <= outer.x + outer.width
-    and outer.y <= inner.y
-    and inner.y + inner.height <= outer.y + outer.height
 }
 
 // Each coin is round, clear of the others, and inside one of the frames.

@@ -2,6 +2,7 @@ import test_tabs { BoundingBox, BrowserTab, css, open_tab, wait }
 import ./book { Book, Move }
 import ./helpers/moves { long_tale, tries }
 import ./helpers/playing { attempt, give_up, open_saved, stored_book }
+import ./helpers/watching { watch_panel, watch_the_end }
 import ./tale { Ring }
 import ./town { Riddance }
 
@@ -15,14 +16,14 @@ test "the map shows the whole town" {
 test "one ring travels the map in step with the strip, and no thread runs ahead of it" {
   tab = open_tab("/")
   tab.click("Throw it off the pier")
-  wait(1s)
   for steps, name in ["the seabed", "the mackerel", "Skipper Nan", "Mr. Pike", "you"] {
+    watch_panel(tab, steps + 1)
     expect tab.attribute(css(".map .ink"), "aria-label") == "The town. Who has the ring: {name}."
     expect tab.count(css(".map .jewel")) == 1 and tab.count(css(".thread")) == steps
     expect tab.count(css(".known")) == 0
-    wait(1500ms)
   }
 
+  watch_the_end(tab)
   expect tab.texts(css(".known")) == ["7", "3"] and tab.count(css(".too-dear")) == 0
 }
 
