@@ -1,7 +1,7 @@
 import test_tabs { css, open_tab }
 import ./habits { Habit }
-import ./helpers/moves { shutting_out_the_sea, tries }
-import ./helpers/playing { attempt, give_up, make_moves, open_saved }
+import ./helpers/moves { tries }
+import ./helpers/playing { attempt, give_up, open_saved }
 import ./helpers/screen { is_on_screen }
 
 with test_tabs
@@ -34,31 +34,6 @@ test "in a game of 29 moves, no strip shows an ended habit, and the ending shows
   expect tab.texts(css(".resolution")).reversed() == vows.map(it => "Resolved: {it.vow}.")
   expect tab.texts(css(".account")) == ["Fate found no way back for 12 coins."]
   expect tab.texts(css(".ring-label small"))[2] == "Fate has 12 · best 33 ♥"
-}
-
-test "the game can be won in a browser that won't save it" {
-  tab = open_tab("/")
-  tab.set_storage_full(true)
-  make_moves(tab, shutting_out_the_sea)
-  attempt(tab, "Throw it again")
-  expect tab.is_visible("The ring does not come back.")
-}
-
-test "a damaged save gives a fresh tale" {
-  tab = open_tab("/")
-  attempt(tab, "Throw it at a gull")
-  tab.store(:local, "book", `{"ring": "onion"`)
-  tab.reload()
-  attempt(tab, "Throw it off the pier")
-  expect tab.texts(css("#story h2")) == ["Attempt 1: Throw it off the pier"]
-}
-
-test "the page says so if it can't read your save" {
-  tab = open_tab("/")
-  moves = `[["engagement",[{"attempt":"at_gull"}]],["drowned",[{"attempt":"at_moon"}]]]`
-  tab.store(:local, "book", `{"moves":` + moves + "}")
-  tab.reload()
-  expect tab.has_text(css("main"), "Your saved tales couldn't be read")
 }
 
 test "a phone shows each return's lesson without scrolling by hand" {

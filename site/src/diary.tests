@@ -37,26 +37,6 @@ test "starting over asks first, and stops a story that's being told" {
   expect tab.count(css(".panel, .entry")) == 0 and not tab.is_disabled("Throw it off the pier")
 }
 
-test "a yes meant for one tale doesn't erase another" {
-  (first, second) = (open_tab("/"), open_tab("/"))
-  attempt(first, "Throw it off the pier")
-  first.click(css(".ring-label.ring-drowned"))
-  attempt(first, "Throw it at a gull")
-  first.click("Start over")
-  second.click(css(".ring-label.ring-engagement"))
-  first.click("Yes, start over")
-  expect first.is_visible("1. Throw it off the pier")
-}
-
-test "a yes doesn't erase moves that were made after the question was asked" {
-  (first, second) = (open_tab("/"), open_tab("/"))
-  attempt(first, "Throw it off the pier")
-  first.click("Start over")
-  give_up(second, "Give up fish")
-  first.click("Yes, start over")
-  expect second.texts(css(".resolution")) == ["Resolved: Give up fish."]
-}
-
 test "the strip, each entry and a strip that's read again have their own attempt's date" {
   tab = open_saved(:eternity, biding_time)
   expect tab.texts(css("#story h2")) == ["Attempt 6: Give it to Skipper Nan Summer, year 2"]

@@ -2,7 +2,8 @@ import test_tabs { BoundingBox, BrowserTab, css }
 import ./book { Move }
 import ./fate { cost_of }
 import ./helpers/moves { long_tale, tries, waiting_for_a_ship }
-import ./helpers/playing { open_saved, stored_book }
+import ./helpers/playing { open_saved }
+import ./helpers/saves { stored_book }
 import ./helpers/screen { is_inside }
 import ./tale { Ring }
 

@@ -1,7 +1,8 @@
 import test_tabs { BoundingBox, BrowserTab, css, open_tab, wait }
 import ./book { Book, Move }
 import ./helpers/moves { long_tale, tries }
-import ./helpers/playing { attempt, give_up, open_saved, stored_book }
+import ./helpers/playing { attempt, give_up, open_saved }
+import ./helpers/saves { stored_book }
 import ./helpers/watching { watch_panel, watch_the_end }
 import ./tale { Ring }
 import ./town { Riddance }

@@ -3,6 +3,7 @@ import json
 import test_tabs { BrowserTab, css, open_blank_tab }
 import ../book { Book, Move }
 import ../tale { Ring }
+import ../town { Riddance }
 import ./moves { play_in }
 
 pub fn open_book(book: Book) -> BrowserTab {
@@ -19,14 +20,8 @@ pub fn open_saved(ring: Ring, moves: [Move]) -> BrowserTab {
   open_book(book)
 }
 
-pub fn stored_book(tab: BrowserTab) -> Book {
-  json.decode<Book>(tab.stored(:local, "book") else panic("a book has been saved"))
-}
-
-// A tab that's frozen, or in the back/forward cache, doesn't hear what another saves.
-pub fn save_unheard(tab: BrowserTab, book: Book) {
-  tab.store(:local, "book", json.encode(book), is_heard: false)
-}
+// Finding a choice by its label is much slower, which adds up in a test with many cases.
+pub fn choice_of(way: Riddance) -> Text { css(".choice[aria-label='{way.command()}']") }
 
 pub fn attempt(tab: BrowserTab, command: Str) {
   tab.click(command)
@@ -50,3 +45,6 @@ pub fn make_moves(tab: BrowserTab, moves: [Move]) {
     }
   }
 }
+
+// The attempts, from the latest, each with the vows that followed it.
+pub fn diary(tab: BrowserTab) -> List<Text> { tab.texts(css(".entry button, .resolution")) }
