@@ -1,6 +1,9 @@
-import test_tabs { BrowserTab, css }
+import test_tabs { BrowserTab, css, open_tab, role }
+import ./book { Book }
 import ./helpers/moves { tries }
 import ./helpers/playing { attempt, give_up, open_saved, repeat }
+import ./helpers/saves { stored_book }
+import ./helpers/screen { is_on_screen }
 
 with test_tabs
 
@@ -96,4 +99,23 @@ test "a coin leaves out the handovers that are asleep" {
   attempt(tab, "Throw it off the pier")
   expect tab.texts(css(".route"))[0] == "Back for 7 coins: the seabed → the crab → me."
   expect coins(tab) == ["off the pier 7", "to Skipper Nan 3"]
+}
+
+fn legend(tab: BrowserTab) -> List<Text> { tab.texts(css(".legend")) }
+
+test "the first return explains the coins, and Try another way leads back to the choices" {
+  tab = open_tab("/")
+  expect legend(tab) == ["Most people start with the pier."]
+  expect tab.texts(css(".diary p"))
+    == ["Must get rid of that ring today. Shouldn't take five minutes."]
+  expect tab.is_disabled("Start over")
+  tab.resize(390, 664)
+  attempt(tab, "Sell it to the pawnbroker")
+  expect legend(tab) == ["A coin is the cost of the cheapest way back that you know of."]
+  tab.click("Try another way")
+  heading = role(:heading, "How will you get rid of it?")
+  expect tab.is_focused(heading) and is_on_screen(tab.bounding_box(heading), 390, 664)
+  var book = Book()
+  book.play(:attempt(:to_pawnbroker))
+  expect stored_book(tab) == book
 }

@@ -1,7 +1,7 @@
 import test_tabs { css, open_tab, wait }
 import ./book { Move }
 import ./helpers/moves { biding_time, tries }
-import ./helpers/playing { attempt, give_up, open_saved }
+import ./helpers/playing { attempt, give_up, open_saved, routes }
 
 with test_tabs
 
@@ -117,4 +117,34 @@ test "in winter, the cheapest way back from a sailor is still by the post" {
   attempt(tab, "Sell it to a sailor")
   expect tab.texts(css("#story h2")) == ["Attempt 4: Sell it to a sailor Winter, year 1"]
   expect tab.texts(css(".route"))[0] == "Back for 5 coins: Sailor Ivo → Postie Winnie → me."
+}
+
+test "selling it again after each vow gives the diary a new route each time" {
+  tab = open_tab("/")
+  attempt(tab, "Sell it to the pawnbroker")
+  for vow in ["Send the cat away", "Fell the bird table"] {
+    give_up(tab, vow)
+    attempt(tab, "Sell it again")
+  }
+
+  expect routes(tab) == [
+    "Back for 5 coins: Mr. Grice → the magpie → your cat → me.",
+    "Back for 3 coins: Mr. Grice → the magpie → me.",
+    "Back for 6 coins: Mr. Grice → the magpie → the vicar → Mrs. Pruitt → me.",
+  ]
+  expect tab.texts(css(".roof p")) == ["5 hearts given up"]
+}
+
+test "an earlier strip stays open and whole while a telling goes on behind it" {
+  tab = open_tab("/")
+  attempt(tab, "Throw it off the pier")
+  tab.click("Throw it at a gull")
+  tab.click("1. Throw it off the pier")
+  expect tab.count(css("dialog[open] .panel")) == 5 and tab.count(css("#story .panel")) == 1
+  wait(10s)
+  expect tab.count(css("dialog[open] .panel")) == 5 and tab.count(css(".lesson")) == 1
+  tab.click("Close")
+  expect tab.texts(css("#story h2")) == ["Attempt 2: Throw it at a gull"]
+  expect tab.count(css(".panel")) == 4
+  expect tab.texts(css(".lesson .vow")) == ["Give up buns", "Stop going to tea"]
 }

@@ -1,8 +1,18 @@
-import test_tabs { css, open_tab, wait }
-import ./helpers/moves { biding_time, fifteen_throws, shutting_out_the_sea, tries, tries_with_vows }
+import test_tabs { BrowserTab, css, open_tab, wait }
+import ./helpers/moves {
+  biding_time, fifteen_throws, shutting_out_the_sea, tries, tries_with_vows, waiting_for_a_ship,
+}
 import ./helpers/playing { attempt, give_up, make_moves, open_saved }
 
 with test_tabs
+
+// Who has the ring in each panel of the plan that fate couldn't afford.
+fn planned_holders(tab: BrowserTab) -> List<Text> {
+  List.filled_by(tab.count(css(".near-miss .panel")), at => {
+    taker = css(".near-miss .panel:nth-child({at + 1}) .taker .figure")
+    tab.attribute(taker, "data-holder") else panic("a figure names its holder")
+  })
+}
 
 test "winning lists every sacrifice, and leaves the ring where it fell" {
   tab = open_tab("/")
@@ -140,10 +150,8 @@ test "sixteen throws off the pier cost more than all the habits there are" {
   expect tab.texts(css(".sacrifice.years h4")) == ["3 years of your life ♥♥♥"]
   expect tab.texts(css(".verdict")) == ["You gave up 36 hearts. It can be done for 12."]
   tab.click("Read the plan that fate couldn't afford: 16 coins")
-  for at, holder in ["seabed", "crab", "skipper", "pawnbroker", "magpie", "vicar", "you"] {
-    taker = css(".near-miss .panel:nth-child({at + 1}) .taker .figure")
-    expect tab.attribute(taker, "data-holder") == holder
-  }
+  expect planned_holders(tab)
+    == ["seabed", "crab", "skipper", "pawnbroker", "magpie", "vicar", "you"]
 
   tab.reload()
   expect tab.texts(css(".ring-label small"))[3] == "Fate has 13 · best 36 ♥"
@@ -157,4 +165,18 @@ test "the hearts of forty lost years fit a phone" {
   expect tab.texts(css(".sacrifice.years h4")) == ["40 years of your life {"♥".repeat(40)}"]
   expect not tab.overflows_horizontally(css("html"))
   expect not tab.overflows_horizontally(css(".ending"))
+}
+
+test "nothing gives a win away while fate searches, and skipping ahead shows all of it" {
+  tab = open_tab("/")
+  tab.click(css(".ring-label.ring-heirloom"))
+  make_moves(tab, waiting_for_a_ship)
+  tab.click("Sell it to a sailor")
+  label = css(".ring-label.ring-heirloom small")
+  expect tab.texts(label) == ["Fate has 9 coins"] and tab.count(css(".ending")) == 0
+  tab.click("Skip ahead")
+  expect tab.texts(label) == ["Fate has 9 · best 10 ♥"] and tab.count(css(".ending")) == 1
+  expect tab.texts(css(".legend")) == ["You have no ring to get rid of."]
+  tab.click("Read the plan that fate couldn't afford: 10 coins")
+  expect planned_holders(tab) == ["sailor", "seabed", "mackerel", "skipper", "fishmonger", "you"]
 }

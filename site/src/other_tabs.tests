@@ -152,6 +152,21 @@ test "a tab with unsaved moves follows another that has turned to a different ri
   expect diary(first) == ["1. {pier}"]
 }
 
+test "an unsaved turn to another ring gives way too, but isn't reported as dropped moves" {
+  first = open_tab("/")
+  first.click(css(".ring-label.ring-heirloom"))
+  attempt(first, pier)
+  first.set_storage_full(true)
+  first.click(css(".ring-label.ring-engagement"))
+  expect says(first, warning) and first.count(css("main.ring-engagement")) == 1
+  first.set_storage_full(false)
+  second = open_tab("/")
+  expect second.count(css("main.ring-heirloom")) == 1
+  attempt(second, gull)
+  expect first.count(css("main.ring-heirloom")) == 1 and diary(first) == ["2. {gull}", "1. {pier}"]
+  expect not says(first, warning) and not says(first, dropped)
+}
+
 test "a dropped best isn't shown again while the next attempt is told" {
   tab = open_tab("/")
   make_moves(tab, shutting_out_the_sea)

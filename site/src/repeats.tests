@@ -2,7 +2,7 @@
 import test_tabs { BrowserTab, css, open_tab, wait }
 import ./book { Move }
 import ./helpers/moves { biding_time, tries }
-import ./helpers/playing { attempt, give_up, open_saved, repeat }
+import ./helpers/playing { attempt, give_up, open_saved, repeat, routes }
 import ./helpers/screen { is_on_screen }
 import ./helpers/watching { sit_through }
 
@@ -13,8 +13,6 @@ const well = "Throw it down the well"
 const by_mackerel = "Back for 7 coins: the seabed → the mackerel → Skipper Nan → Mr. Pike → me."
 
 fn heading(tab: BrowserTab) -> Text { tab.texts(css("#story h2")).join("") }
-
-fn routes(tab: BrowserTab) -> List<Text> { tab.texts(css(".route")).reversed() }
 
 test "a repeat is there at once, and a double click makes only one" {
   set_time_limit(120s)
@@ -151,4 +149,26 @@ test "the second click doesn't press a button that the page has scrolled under i
   tab.double_click(choice)
   expect tab.count(css(".entry")) == 3 and tab.count(css(".resolution")) == 0
   expect is_on_screen(tab.bounding_box(css(".lesson")), 320, 640)
+}
+
+test "through a year of sales to the pawnbroker, the coin and the markers follow the magpie" {
+  set_time_limit(120s)
+  sale = "Sell it to the pawnbroker"
+  tab = open_tab("/")
+  tab.click(css(".ring-label.ring-eternity"))
+  for at, coin in ["6", "5", "5", "6", "5"] {
+    number = at + 1
+    if number is 3 | 4 { repeat(tab, sale) } else { sit_through(tab, sale, 4) }
+    expect heading(tab).ends_with("Same as attempt 2") == (number is 3 | 4)
+    expect tab.texts(css(".choice[aria-label='{sale}'] .known")) == [coin]
+    expect tab.count(css(".toll.asleep")) == (if number == 4 { 2 } else { 0 })
+    if number == 4 {
+      expect tab.texts(css(".asleep.pawnbroker_to_magpie, .asleep.magpie_to_cat")) == ["2", "2"]
+    }
+  }
+
+  by_baker = "Back for 6 coins: Mr. Grice → Bram the baker → Mrs. Pruitt → me."
+  by_magpie = "Back for 5 coins: Mr. Grice → the magpie → your cat → me."
+  again = "Back the same way as attempt 2, for 5 coins."
+  expect routes(tab) == [by_baker, by_magpie, again, again, by_baker]
 }

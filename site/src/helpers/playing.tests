@@ -48,3 +48,6 @@ pub fn make_moves(tab: BrowserTab, moves: [Move]) {
 
 // The attempts, from the latest, each with the vows that followed it.
 pub fn diary(tab: BrowserTab) -> List<Text> { tab.texts(css(".entry button, .resolution")) }
+
+// The diary's routes, from the first.
+pub fn routes(tab: BrowserTab) -> List<Text> { tab.texts(css(".route")).reversed() }
