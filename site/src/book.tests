@@ -1,6 +1,5 @@
 import ./helpers/moves { play_in, shutting_out_the_sea, tries, tries_with_vows }
 
-
 const win_at_sea = shutting_out_the_sea + tries(:off_pier, 1)
 const wasted_tea = tries_with_vows(:to_vicar, [:tea])
 

@@ -7,7 +7,7 @@ import ./habits { Habit }
 import ./handovers { Handover }
 import ./saving { saved_book }
 import ./script
-import ./tale as rules { Ring, Tale }
+import ./tale as rules { Ring }
 import ./telling { holder_in, story_so_far }
 import ./town { Riddance }
 
@@ -42,36 +42,24 @@ pub fn best(ring: Ring) -> Int? {
   if @is_telling { @book_before.best(ring) } else { @saved.book.best(ring) }
 }
 
-// Another tab may have saved since the player was shown this tale, even without this one hearing.
-// What they chose for one tale mustn't be done to another, so it's then refused.
-fn change_tale(shown: Tale, change: pure fn(edit Book)) -> Bool {
-  is_made = @saved.change(book => {
-    if book.tale() != shown { return false }
-    @book_before = book
-    change(edit book)
-    true
-  })
-
-  if not is_made {
-    toasts.show("The story has moved on in another tab, so that wasn't done.")
-  }
-
-  is_made
+// Returns the book as it was before the move, or none if the move was refused.
+fn play(move: Move) -> Book? {
+  @saved.change_tale(@whole_tale, (edit book) => book.play(move))
 }
-
-fn play(move: Move) -> Bool { change_tale(@whole_tale, (edit book) => book.play(move)) }
 
 // The move is saved before it's told, so leaving the page is no way to cheat fate.
 pub fn attempt(riddance: Riddance) {
-  if @is_telling or not play(:attempt(riddance)) { return }
+  if @is_telling { return }
 
-  if @story?.same_as is none { tell() } else { skip_ahead() }
+  earlier = play(:attempt(riddance)) else return
+  if @story?.same_as is none { tell(earlier) } else { skip_ahead() }
 }
 
 // This mustn't save. A save that comes upon another tab's calls `finish_telling`, which stops this.
-action tell() {
+action tell(earlier: Book) {
   restart if running
 
+  @book_before = earlier
   @steps_told = 0
   await next_draw()
   Window.focus("story-title")
@@ -104,7 +92,7 @@ pub fn skip_ahead() {
 }
 
 pub fn give_up(habit: Habit) {
-  if play(:give_up(habit)) { toasts.show(script.farewell(habit)) }
+  if play(:give_up(habit)) is not none { toasts.show(script.farewell(habit)) }
 }
 
 // A handler's closure can't have a claim, so the whole of its change is made here.
@@ -116,11 +104,7 @@ fn turn_to(edit book: Book, ring: Ring) {
 
 pub fn open_tale(ring: Ring) {
   finish_telling()
-  _ = @saved.change(book => {
-    turn_to(edit book, ring)
-    true
-  })
-
+  @saved.change((edit book) => turn_to(edit book, ring))
   Window.scroll_into_view("masthead")
 }
 
@@ -133,7 +117,8 @@ pub action ask_to_start_over() {
   if not is_sure { return }
 
   finish_telling()
-  if change_tale(shown, (edit book) => book.start_over()) { Window.scroll_into_view("masthead") }
+  is_erased = @saved.change_tale(shown, (edit book) => book.start_over()) is not none
+  if is_erased { Window.scroll_into_view("masthead") }
 }
 
 fn finish_telling() {

@@ -4,6 +4,7 @@ import browser
 import storage
 import widgets/toasts
 import ./book { Book }
+import ./tale { Tale }
 
 const book_key = "book"
 
@@ -48,19 +49,44 @@ pub helper saved_book(on.outside_change) {
     on.outside_change()
   }
 
-  // Changes the newest book and saves it, unless `make_change` refuses by returning false.
-  pub fn change(make_change: fn(edit Book) -> Bool) -> Bool {
+  // Changes the newest book, and saves it.
+  pub fn change(make_change: pure fn(edit Book)) {
     catch_up()
     var changed = @book
-    if not make_change(edit changed) { return false }
+    make_change(edit changed)
+    save(changed)
+  }
 
+  // The same, for a change that was chosen for the tale that was shown. Another tab may have saved
+  // since, even without this one hearing, and what was meant for one tale mustn't be done to
+  // another. Returns the book as it was just before the change, or none if that's refused.
+  pub fn change_tale(shown: Tale, make_change: pure fn(edit Book)) -> Book? {
+    catch_up()
+    earlier = @book
+    if earlier.tale() != shown {
+      toasts.show("The story has moved on in another tab, so that wasn't done.")
+      return none
+    }
+
+    var changed = earlier
+    make_change(edit changed)
+    save(changed)
+    earlier
+  }
+
+  fn save_again() {
+    catch_up()
+    save(@book)
+  }
+
+  // Catch up first, or this could overwrite another tab's moves.
+  fn save(take changed: Book) {
     has_moves = (@unsaved?.has_moves else false) or not changed.has_same_tales(@book)
     @writer.set(changed)
     @unsaved = if @writer.has_failed { Unsaved { book: changed, has_moves } } else { none }
     @known_text = Storage.get(:local, book_key)
     @reader.read_again()
     if @unsaved is none { warn.stop() } else { warn() }
-    true
   }
 
   // The toast goes when this is stopped. After a win, there's no next move to save it with.
@@ -69,7 +95,7 @@ pub helper saved_book(on.outside_change) {
 
     warning = "Your changes couldn't be saved on this device."
     if await toasts.show_with_button(warning, "Retry", kind: :warning, duration: 0s) {
-      _ = change(_ => true)
+      save_again()
     }
   }
 }

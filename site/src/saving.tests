@@ -2,7 +2,9 @@
 import test_tabs { css, open_tab, wait }
 import ./helpers/moves { shutting_out_the_sea }
 import ./helpers/playing { attempt, diary, give_up, make_moves, open_saved }
-import ./helpers/saves { dismiss_warning, dropped, open_with_unsaved_vow, says, stored_book, warning }
+import ./helpers/saves {
+  dismiss_warning, dropped, open_with_unsaved_vow, says, stored_book, warning,
+}
 import ./helpers/screen { is_on_screen }
 
 with test_tabs
