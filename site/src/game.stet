@@ -1,4 +1,5 @@
-// The page's state: the saved book, and how much of the latest attempt has been told.
+// The page's state: the saved book, and how much of the latest attempt has been told. What the
+// player can do comes first, and then how a telling starts, goes on and ends.
 import widgets/dialog
 import widgets/toasts
 import ./book { Book, Move, keeps_every_tale }
@@ -14,14 +15,15 @@ import ./town { Riddance }
 const searching_time = 1800ms
 const panel_time = 1500ms
 
-live saved = saved_book(on.outside_change: finish_telling())
+live saved = saved_book(on.outside_change: abandon_telling())
 live whole_tale = @saved.book.tale()
 pub live is_save_unreadable = @saved.is_unreadable
 
 // How many of the latest attempt's handovers have been told, or none if they all have.
 var steps_told: Size? = none
 
-// A new best would give away a win, so the earlier ones are shown until it has been told.
+// The book before the attempt that's being told. A new best would give away a win, so this one's
+// bests are shown until the telling ends.
 var book_before = Book()
 
 pub live is_telling = @steps_told is not none
@@ -52,43 +54,7 @@ pub fn attempt(riddance: Riddance) {
   if @is_telling { return }
 
   earlier = play(:attempt(riddance)) else return
-  if @story?.same_as is none { tell(earlier) } else { skip_ahead() }
-}
-
-// This mustn't save. A save that comes upon another tab's calls `finish_telling`, which stops this.
-action tell(earlier: Book) {
-  restart if running
-
-  @book_before = earlier
-  @steps_told = 0
-  await next_draw()
-  Window.focus("story-title")
-  Window.scroll_into_view("story")
-  await following.begin()
-  await sleep(searching_time)
-  steps = story_so_far(@whole_tale, none)?.chain.size else 0
-  for step in 1..=steps {
-    following.stop_if_scrolled()
-    @steps_told = step
-    await next_draw()
-    following.show_latest_panel()
-    await sleep(panel_time)
-  }
-
-  following.go_back()
-  show_outcome()
-}
-
-fn show_outcome() {
-  @steps_told = none
-  Window.scroll_into_view(if @tale.victory is none { "lesson" } else { "story" })
-}
-
-pub fn skip_ahead() {
-  following.go_back()
-  finish_telling()
-  Window.focus("story-title")
-  show_outcome()
+  if @story?.same_as is none { tell(earlier) } else { show_repeat() }
 }
 
 pub fn give_up(habit: Habit) {
@@ -103,7 +69,7 @@ fn turn_to(edit book: Book, ring: Ring) {
 }
 
 pub fn open_tale(ring: Ring) {
-  finish_telling()
+  abandon_telling()
   @saved.change((edit book) => turn_to(edit book, ring))
   Window.scroll_into_view("masthead")
 }
@@ -116,13 +82,64 @@ pub action ask_to_start_over() {
   is_sure = await dialog.confirm("Start this tale over?", detail: detail, accept: "Yes, start over")
   if not is_sure { return }
 
-  finish_telling()
+  abandon_telling()
   is_erased = @saved.change_tale(shown, (edit book) => book.start_over()) is not none
   if is_erased { Window.scroll_into_view("masthead") }
 }
 
+// Tells the latest attempt a panel at a time. `earlier` is the book as it was before that attempt.
+// Every telling ends by `finish_telling` or by `abandon_telling`.
+//
+// This mustn't save. A save that comes upon another tab's abandons the telling, which stops this.
+action tell(earlier: Book) {
+  restart if running
+
+  @book_before = earlier
+  @steps_told = 0
+  await next_draw()
+  Window.focus("story-title")
+  await following.start()
+  await sleep(searching_time)
+  steps = story_so_far(@whole_tale, none)?.chain.size else 0
+  for step in 1..=steps {
+    following.stop_if_scrolled()
+    @steps_told = step
+    await next_draw()
+    following.show_panel_clear_of_skip()
+    await sleep(panel_time)
+  }
+
+  finish_telling()
+}
+
+// The button goes with the telling, so the story's title takes the focus from it.
+pub fn skip_ahead() {
+  tell.stop()
+  Window.focus("story-title")
+  finish_telling()
+}
+
+// The player has got to the end of the story, by waiting or by skipping, and is shown its outcome.
 fn finish_telling() {
+  following.stop_and_scroll_back()
+  @steps_told = none
+  scroll_to_outcome()
+}
+
+// The page is turning to another tale, or to another tab's save. So the outcome of any story that's
+// being told no longer matters, and the page is left where it is.
+fn abandon_telling() {
   tell.stop()
   following.stop()
   @steps_told = none
+}
+
+// A repeat has no telling. Its whole strip is there at once.
+fn show_repeat() {
+  Window.focus("story-title")
+  scroll_to_outcome()
+}
+
+fn scroll_to_outcome() {
+  Window.scroll_into_view(if @tale.victory is none { "lesson" } else { "story" })
 }
