@@ -129,6 +129,6 @@ It's all in site/src.
 
 A save holds only the player's moves, so a change to the town's costs, the order of its handovers or who's away retells saved tales. retelling.tests fails at such a change, so that it's only made on purpose.
 
-The markers are placed when the page is built, in town_map.stet, which has the room that each figure and name takes. If a drawing outgrows that and meets a marker, town_map.tests fails.
+The markers are placed when the page is built, in map_layout.stet, which has the room that each figure and name takes. If a drawing outgrows that and meets a marker, map_layout.tests fails.
 
 The page uses Stet's look, tabs, dialog, toasts, icons and zoomable. It leaves out tooltips, which covered the neighboring choices, and has a line of legend there instead. The almanac is four cards and not a data_table, since it has nothing to sort, filter or select, and has to fit in one band above the map.

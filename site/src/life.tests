@@ -27,7 +27,7 @@ test "giving up fish breaks the link, starts you on eggs, and makes fate find an
   give_up(tab, "Give up fish")
   expect tab.is_visible("That way is shut.") and tab.is_visible("Instead: Eggs on Fridays")
   expect tab.texts(css(".makeshift h3")) == ["Eggs on Fridays"]
-  expect tab.texts(css(".toll.home_by_fish")) == ["×"] and tab.count(css(".known")) == 0
+  expect tab.texts(css(".marker.home_by_fish")) == ["×"] and tab.count(css(".known")) == 0
   expect (tab.attribute(css(".thread.broken"), "d") else "").starts_with("M340 378Q")
   expect tab.count(css(".thread.broken")) == 1
   attempt(tab, "Throw it again")

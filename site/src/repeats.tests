@@ -161,7 +161,7 @@ test "through a year of sales to the pawnbroker, the coin and the markers follow
     if number is 3 | 4 { repeat(tab, sale) } else { sit_through(tab, sale, 4) }
     expect heading(tab).ends_with("Same as attempt 2") == (number is 3 | 4)
     expect tab.texts(css(".choice[aria-label='{sale}'] .known")) == [coin]
-    expect tab.count(css(".toll.asleep")) == (if number == 4 { 2 } else { 0 })
+    expect tab.count(css(".marker.asleep")) == (if number == 4 { 2 } else { 0 })
     if number == 4 {
       expect tab.texts(css(".asleep.pawnbroker_to_magpie, .asleep.magpie_to_cat")) == ["2", "2"]
     }

@@ -30,8 +30,8 @@
 }
 
 .query { font: 700 26px var(--serif); stroke: var(--gold); stroke-width: 6; paint-order: stroke }
-.toll text { stroke: none; font: 700 15px var(--font-sans) }
-.toll.asleep text, .away text { fill: var(--white) }
+.marker text { stroke: none; font: 700 15px var(--font-sans) }
+.marker.asleep text, .away text { fill: var(--white) }
 .away text { stroke: none; font: 700 13px var(--font-sans) }
 .faded { filter: grayscale(1); opacity: 0.4 }
 .thread { stroke-width: 2.5; stroke-dasharray: 3 7; opacity: 0.75 }
