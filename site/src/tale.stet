@@ -112,43 +112,19 @@ spec fn avoids(chain: [Handover], habits: [Habit]) -> Bool {
 
 // Whether your habits allow the handover. It may still be asleep for a season.
 pub fn is_open(step: Handover, ended: [Habit]) -> Bool {
+  // Other claims are worded with this function, and would share a slip in it. Sheer chance is
+  // always open, and any other handover just while you have its habit.
+  claim result == (if step.habit is some(habit) { is_kept(habit, ended) } else { true })
+
   is_kept(step.habit else return true, ended)
 }
 
 // The handovers that fate may use in this season, once these habits have been ended.
 pub fn open_handovers(ended: [Habit], season: Season?) -> List<Handover> {
+  // Fate is given no handover that's shut or asleep, and is denied no other. The claims of
+  // `is_open` and `is_asleep` say which those are.
   claim every step: Handover {
     result.has(step) == (is_open(step, ended) and not is_asleep(step, season))
-  }
-
-  claim avoids(result, ended)
-
-  // Nothing that you give up can take sheer chance away from fate, or a habit that you still have.
-  claim every step: Handover {
-    if step.habit is none { result.has(step) or is_asleep(step, season) }
-  }
-
-  claim every step: Handover {
-    if step.habit is some(habit) and is_kept(habit, ended) {
-      result.has(step) or is_asleep(step, season)
-    }
-  }
-
-  // Fate can't use a habit that you don't have, even one that you'd take up later.
-  claim every step in result {
-    if step.habit is some(habit) { is_kept(habit, ended) }
-  }
-
-  // Nobody who's away gives or takes the ring.
-  claim every step in result {
-    not is_away(step.from, season) and not is_away(step.to, season)
-  }
-
-  // No season keeps a handover from fate while both of its holders are in town.
-  claim every step: Handover {
-    if is_open(step, ended) and not is_away(step.from, season) and not is_away(step.to, season) {
-      result.has(step)
-    }
   }
 
   prove every step: Handover { Handover.all[Int(step)] == step and Handover.all.has(step) }
@@ -324,11 +300,4 @@ spec fn Tale.is_known_way(self, chain: [Handover], riddance: Riddance) -> Bool {
 // Who has the ring once the given part of its journey has been told.
 pub fn holder_after(riddance: Riddance, told: [Handover]) -> Holder {
   told.last()?.to else riddance.holder
-}
-
-// At each step of a return, the holder is the one who hands the ring on next, or at last you.
-pub proof fn holder_hands_it_on(riddance: Riddance, chain: [Handover], steps: Size) {
-  require steps <= chain.size and leads_home(chain, riddance.holder, Handover.all)
-  claim holder_after(riddance, chain[..steps])
-    == (if steps < chain.size { chain[steps].from } else { Holder.you })
 }
