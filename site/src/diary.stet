@@ -4,7 +4,7 @@ import ./fate { cost_of }
 import ./game
 import ./panels { Panels }
 import ./strip { Heading }
-import ./telling { Story }
+import ./telling { Story, story_of }
 
 pub view Diary() {
   var rereading: Story? = none
@@ -21,13 +21,7 @@ pub view Diary() {
     }
     <ol>
       for at, past in reverse game.tale.returns key at {
-        story = Story {
-          number: at + 1,
-          riddance: past.riddance,
-          chain: past.chain,
-          date: past.date,
-          same_as: past.same_as,
-        }
+        story = story_of(past, number: at + 1)
         <Entry story={story} on.open={@rereading = story}/>
       }
     </ol>

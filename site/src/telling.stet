@@ -1,7 +1,7 @@
 // What the page shows of a tale's latest attempt, while it's told a handover at a time.
 import ./handovers { Handover }
 import ./seasons { Date, is_away }
-import ./tale { Tale, holder_after }
+import ./tale { Return, Tale, holder_after }
 import ./town { Holder, Riddance }
 
 // An attempt, as far as it has been told. The winning one has no chain, and only a repeat has
@@ -12,6 +12,17 @@ pub data Story {
   chain: List<Handover>,
   date: Date?,
   same_as: Size?,
+}
+
+// The whole story of a return. Attempts are numbered from 1.
+pub fn story_of(past: Return, number: Int) -> Story {
+  Story {
+    number,
+    riddance: past.riddance,
+    chain: past.chain,
+    date: past.date,
+    same_as: past.same_as,
+  }
 }
 
 // `steps` is how many handovers have been told, or none if they all have.
@@ -47,16 +58,9 @@ pub fn story_so_far(whole: Tale, steps: Size?) -> Story? {
     }
   }
 
-  latest = try whole.returns.last()
-  var chain = latest.chain
-  if steps is some(count) { chain.truncate(count) }
-  Story {
-    number: whole.returns.size,
-    riddance: latest.riddance,
-    chain,
-    date: latest.date,
-    same_as: latest.same_as,
-  }
+  var story = story_of(try whole.returns.last(), number: whole.returns.size)
+  if steps is some(count) { story.chain.truncate(count) }
+  story
 }
 
 pub fn holder_in(told: Story?) -> Holder {
