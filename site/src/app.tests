@@ -30,7 +30,7 @@ test "in a game of 29 moves, no strip shows an ended habit, and the ending shows
 
   attempt(tab, "Throw it again")
   tab.reload()
-  expect tab.texts(css(".sacrifice h4")) == vows.map(it => "{it.title} {"♥".repeat(it.joy)}")
+  expect tab.texts(css(".sacrifice h4")) == vows.map(it => "{it.title} {"♥".repeat(it.hearts)}")
   expect tab.texts(css(".resolution")).reversed() == vows.map(it => "Resolved: {it.vow}.")
   expect tab.texts(css(".account")) == ["Fate found no way back for 12 coins."]
   expect tab.texts(css(".ring-label small"))[2] == "Fate has 12 · best 33 ♥"

@@ -10,9 +10,10 @@ import ./town { Riddance }
 
 pub type Move = attempt(Riddance) | give_up(Habit)
 
-// Each ring has a tale of its own, and `ring` says which is open. `bests` has the least joy that
-// each has been lost for. A save can say anything there, so read it by `best`. Other files can turn
-// to a ring, but can only change its moves and its best by `play` and `start_over`.
+// Each ring has a tale of its own, and `ring` says which is open. `bests` has the lowest score of
+// each one's wins, as `Tale.hearts_lost` counts it. A save can say anything there, so read it by
+// `best`. Other files can turn to a ring, but can only change its moves and its best by `play` and
+// `start_over`.
 pub type Book {
   pub ring: Ring = :engagement,
   moves: Map<Ring, List<Move>> = Map(),

@@ -52,7 +52,7 @@ view Sacrifice(habit: Habit) {
   <li class="sacrifice">
     <div class="portrait"><Keepsake habit={habit}/></div>
     <div>
-      <h4>"{habit.title} " <Hearts count={habit.joy}/></h4>
+      <h4>"{habit.title} " <Hearts count={habit.hearts}/></h4>
       <p>{script.farewell(habit)}</p>
     </div>
   </li>

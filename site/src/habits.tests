@@ -1,5 +1,5 @@
 expect Habit.all.count(habit => is_kept(habit, [])) == 12
-expect total_joy([:fish, :lunch, :window]) == 8
+expect total_hearts([:fish, :lunch, :window]) == 8
 
 test "giving up fish starts you on eggs, and giving up eggs doesn't bring fish back" {
   expect successor(:fish) == :eggs and successor(:eggs) is none

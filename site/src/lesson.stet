@@ -39,7 +39,7 @@ pub view Lesson(story: Story) {
 view Link(habit: Habit) {
   <div class="weak-link">
     if game.tale.can_give_up(habit) {
-      <p>"{habit.title} " <Hearts count={habit.joy}/></p>
+      <p>"{habit.title} " <Hearts count={habit.hearts}/></p>
       <VowButton habit={habit}/>
     } else {
       <p><del>{habit.title}</del></p>

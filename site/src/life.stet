@@ -41,7 +41,7 @@ view Room(habit: Habit) {
   >
     <Keepsake habit={habit}/>
     <h3>{habit.title}</h3>
-    <Hearts count={habit.joy}/>
+    <Hearts count={habit.hearts}/>
     if predecessor(habit) is some(earlier) {
       <small><del>{earlier.title}</del></small>
     }

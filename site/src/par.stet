@@ -1,10 +1,10 @@
-import ./habits { Habit, total_joy }
+import ./habits { Habit, total_hearts }
 import ./tale { Ring }
 
-const all_joy = total_joy(Habit.all)
+const all_hearts = total_hearts(Habit.all)
 
-// The least joy that each ring can be lost for, which a win is measured against. A test searches
-// for a cheaper win, so it will say if a change to the town has made these wrong.
+// The lowest score that each ring can be lost for, counting the hearts of both habits and years. A
+// test searches for a cheaper win, so it will say if a change to the town has made these wrong.
 pub table par(ring: Ring) -> Int {
   :engagement => 5
   :heirloom   => 10
@@ -14,5 +14,5 @@ pub table par(ring: Ring) -> Int {
 
 // No win costs less than par, or more than you have. But there's no end to the years you can lose.
 pub fn is_possible_score(ring: Ring, hearts: Int) -> Bool {
-  hearts >= par(ring) and (ring.has_seasons or hearts <= all_joy)
+  hearts >= par(ring) and (ring.has_seasons or hearts <= all_hearts)
 }

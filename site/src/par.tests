@@ -1,12 +1,12 @@
 import ./fate { cheapest_chain, cost_of }
-import ./habits { Habit, total_joy }
+import ./habits { Habit, total_hearts }
 import ./seasons { Season, is_away }
 import ./tale { Tale, open_handovers }
 import ./town { Riddance }
 
 // Any win from here has to break the chain that fate would take, so only its habits need trying.
 fn improve(edit best: Int, ring: Ring, riddance: Riddance, season: Season?, ended: [Habit]) {
-  if total_joy(ended) >= best { return }
+  if total_hearts(ended) >= best { return }
 
   found = cheapest_chain(riddance.holder, open_handovers(ended, season))
   if found is some(chain) and cost_of(chain) <= ring.allowance {
@@ -14,7 +14,7 @@ fn improve(edit best: Int, ring: Ring, riddance: Riddance, season: Season?, ende
       improve(edit best, ring, riddance, season, ended + [habit])
     }
   } else {
-    best = total_joy(ended)
+    best = total_hearts(ended)
   }
 }
 
@@ -73,7 +73,7 @@ test "the eternity ring can't be lost by the autumn of year 1" {
 }
 
 // Keeps trying one riddance, and ends the planned habits as the returns reveal them.
-fn joy_lost(ring: Ring, riddance: Riddance, plan: [Habit]) -> Int {
+fn hearts_lost_by(ring: Ring, riddance: Riddance, plan: [Habit]) -> Int {
   var tale = Tale(ring)
   tale.attempt(riddance)
   while tale.victory is none {
@@ -81,12 +81,12 @@ fn joy_lost(ring: Ring, riddance: Riddance, plan: [Habit]) -> Int {
     tale.attempt(riddance)
   }
 
-  total_joy(tale.ended)
+  total_hearts(tale.ended)
 }
 
 test "each par can be reached in play" {
-  expect joy_lost(:engagement, :off_pier, [:fish, :swim, :walks]) == par(:engagement)
-  expect joy_lost(:heirloom, :to_sailor, [:letters, :lunch, :quiz]) == par(:heirloom)
+  expect hearts_lost_by(:engagement, :off_pier, [:fish, :swim, :walks]) == par(:engagement)
+  expect hearts_lost_by(:heirloom, :to_sailor, [:letters, :lunch, :quiz]) == par(:heirloom)
   plan: List<Habit> = [:buns, :choir, :fire, :garden, :letters, :quiz, :tea]
-  expect joy_lost(:drowned, :in_plots, plan) == par(:drowned)
+  expect hearts_lost_by(:drowned, :in_plots, plan) == par(:drowned)
 }

@@ -61,7 +61,7 @@ test "the tables that a tale is replayed by haven't changed" {
     == "spring crab, spring magpie, spring sailor, summer mother, summer vicar, summer chimney, "
       + "autumn child, autumn dog, autumn hen, winter mackerel, winter beach, winter plots"
   expect checksum(Riddance.all.map(way => "{way.name} {way.holder.name}")) == 1995105980
-  expect checksum(Habit.all.map(it => "{it.name} {it.joy} {predecessor(it)?.name else ""}"))
+  expect checksum(Habit.all.map(it => "{it.name} {it.hearts} {predecessor(it)?.name else ""}"))
     == 3923770014
 
   // The order of these rows counts too, since it settles ties.

@@ -1,6 +1,6 @@
 // The rules of one tale: the attempts to lose a ring, its returns, and the habits that are ended.
 import ./fate { cheapest_chain, cost_of, fate_has_one_choice, is_fates_choice, leads_home }
-import ./habits { Habit, is_kept, total_joy }
+import ./habits { Habit, is_kept, total_hearts }
 import ./handovers { Handover }
 import ./seasons { Date, Season, date_after, is_asleep, is_away }
 import ./town { Holder, Riddance }
@@ -141,11 +141,11 @@ pub fn Tale.season(self) -> Season? { @date()?.season }
 // How many times winter has turned to spring.
 pub fn Tale.years_lost(self) -> Int { (@date() else return 0).year - 1 }
 
-// The score: the joy of the habits that were ended, and a heart for each year.
+// The score: the hearts of the habits that were ended, and a heart for each year.
 pub fn Tale.hearts_lost(self) -> Int {
-  claim result == total_joy(@ended) + (if @ring == :eternity { @returns.size / 4 } else { 0 })
+  claim result == total_hearts(@ended) + (if @ring == :eternity { @returns.size / 4 } else { 0 })
 
-  total_joy(@ended) + @years_lost()
+  total_hearts(@ended) + @years_lost()
 }
 
 pub fn Tale.can_attempt(self, riddance: Riddance) -> Bool {
