@@ -1,7 +1,7 @@
 import test_tabs { css, open_tab }
 import ./habits { Habit }
 import ./helpers/moves { tries }
-import ./helpers/playing { attempt, give_up, open_saved }
+import ./helpers/playing { attempt, give_up, open_saved, routes }
 import ./helpers/screen { is_on_screen }
 
 with test_tabs
@@ -59,4 +59,22 @@ test "random play never breaks the page" {
 test "random play through the seasons never breaks the page" {
   set_time_limit(120s)
   open_saved(:eternity, tries(:off_pier, 3)).run_random_steps(120)
+}
+
+test "the game in README.md plays to a win just as it's shown" {
+  tab = open_tab("/")
+  attempt(tab, "Throw it off the pier")
+  for vow in ["Give up fish", "Give up swimming", "Give up walking"] {
+    give_up(tab, vow)
+    attempt(tab, "Throw it again")
+  }
+
+  expect routes(tab) == [
+    "Back for 7 coins: the seabed → the mackerel → Skipper Nan → Mr. Pike → me.",
+    "Back for 7 coins: the seabed → the beach → the crab → me.",
+    "Back for 6 coins: the seabed → the beach → Biscuit → me.",
+  ]
+  expect tab.is_visible("The ring does not come back.")
+  expect tab.is_visible("Read the plan that fate couldn't afford: 8 coins")
+  expect tab.texts(css(".verdict")) == ["You gave up 5 hearts. It can't be done for less."]
 }
